@@ -1,0 +1,60 @@
+// These tests run the real server beside an empty database, on a simulated network and clock.
+import json
+import keys { FakeKeys }
+import tasks
+import server/db { Schema }
+import server/scenarios {
+  Reply, TestClient, anonymous, as_user, becomes_true, day, kill, start, wait,
+}
+import server/test_db
+
+with scenarios
+
+const admin_token: Str = "the admin's token for tests"
+
+// The test database accepts any client, so its password is empty.
+with Keys, KeyChecks =
+  FakeKeys.with_keys([("DATABASE_URL", "".bytes), ("ADMIN_TOKEN", admin_token.bytes)])
+
+fn with_server(scene: fn()) { test_db.run(main, database.Migrations.steps, scene) }
+
+fn with_token(name: Str, token: Str) -> TestClient {
+  as_user(name).with_header("authorization", "Bearer {token}")
+}
+
+fn admin() -> TestClient { with_token("admin", admin_token) }
+
+data Quilter { id: Int, client: TestClient }
+
+fn add_quilter(name: Str) -> Quilter {
+  body = json.object().text("name", name).text("role", "quilter").finish()
+  id = admin().post("/accounts", body).int_at("id")
+  token = admin().post("/accounts/{id}/token", "").text_at("token")
+  Quilter { id, client: with_token(name, token) }
+}
+
+fn Quilter.add_swap(self, cap: Int, name: Str = "Stars") -> Reply {
+  @client.post("/swaps", json.object().text("name", name).int("cap", cap).finish())
+}
+
+// ## Accounts and swaps
+
+test "only staff hand out tokens, and a new token ends the last one" {
+  with_server(() => {
+    ann = add_quilter("ann")
+    expect anonymous().post("/swaps", `{"name":"Stars","cap":1}`).status() == 401
+    expect ann.client.post("/accounts/{ann.id}/token", "").status() == 403
+    expect ann.add_swap(1).status() == 201
+    expect admin().post("/accounts/{ann.id}/token", "").status() == 201
+    expect ann.add_swap(1).status() == 401
+  })
+}
+
+test "a new swap is open, and has a name and a cap of at least 1" {
+  with_server(() => {
+    ann = add_quilter("ann")
+    expect ann.add_swap(2).body == `{"id":1,"host_id":2,"name":"Stars","cap":2,"closed_at":null}`
+    for cap in [0, -1] { expect ann.add_swap(cap).status() == 400 }
+    for name in ["", "x".repeat(201), "a\0b"] { expect ann.add_swap(1, name).status() == 400 }
+  })
+}
