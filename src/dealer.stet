@@ -11,9 +11,34 @@ pub type Outcome =
   | dealt(Shares)
   | impossible(List<Int>)  // These makers sent more between them than the envelopes can take.
 
+pub spec fn is_square(shares: [List<Int>], members: Int) -> Bool {
+  shares.size == members and every row in shares { row.size == members }
+}
+
+pub spec fn received(shares: [List<Int>], envelope: Int) -> Int {
+  shares.sum(row => row.get(envelope) else 0)
+}
+
+// Nobody gets a block of their own, or more than the cap from one maker.
+pub spec fn keeps_limits(shares: [List<Int>], members: Int, cap: Int) -> Bool {
+  is_square(shares, members)
+    and every maker in 0..members { shares[maker][maker] == 0 }
+    and every maker in 0..members {
+      every envelope in 0..members { 0 <= shares[maker][envelope] <= cap }
+    }
+}
+
+// Besides that, every block is dealt, and everyone gets back as many as they sent.
+pub spec fn is_fair(shares: [List<Int>], sent: [Size], cap: Int) -> Bool {
+  keeps_limits(shares, sent.size, cap)
+    and every maker in 0..sent.size { shares[maker].sum() == sent[maker] }
+    and every envelope in 0..sent.size { received(shares, envelope) == sent[envelope] }
+}
+
 // `sent` has the number of blocks that each member sent.
 pub fn deal(sent: [Size], cap: Int) -> Outcome {
   require cap >= 1
+  claim if result is :dealt(shares) { is_fair(shares, sent, cap) }
 
   members = sent.size
   var table = Table {
@@ -23,17 +48,41 @@ pub fn deal(sent: [Size], cap: Int) -> Outcome {
   }
 
   for maker in 0..members {
-    for _ in 0..sent[maker] {
+    invariant table.is_sound(members) and table.cap == cap
+    invariant every envelope in 0..members { table.capacity(envelope) == sent[envelope] }
+    invariant every other in 0..members {
+      table.shares[other].sum() == if other < maker { sent[other] } else { 0 }
+    }
+
+    for placed in 0..sent[maker] {
+      invariant table.is_sound(members) and table.cap == cap
+      invariant every envelope in 0..members { table.capacity(envelope) == sent[envelope] }
+      invariant table.shares[maker].sum() == placed
+      invariant every other in 0..members {
+        other == maker or table.shares[other].sum() == if other < maker { sent[other] } else { 0 }
+      }
+
       var tried = Tried.nothing(members)
       if not table.place(maker, edit tried) { return :impossible(tried.maker_list()) }
     }
   }
 
+  proof no_room_is_left(table, sent)
   :dealt(table.shares)
 }
 
 // A deal in progress. `room` is how many more blocks each envelope needs.
 type Table { cap: Int, shares: Shares, room: List<Int> }
+
+spec fn Table.is_sound(self, members: Int) -> Bool {
+  keeps_limits(@shares, members, @cap)
+    and @room.size == members
+    and every room in @room { room >= 0 }
+}
+
+spec fn Table.capacity(self, envelope: Int) -> Int {
+  received(@shares, envelope) + (@room.get(envelope) else 0)
+}
 
 // Where the search for one block's place has been.
 type Tried { makers: List<Bool>, envelopes: List<Bool> }
@@ -58,8 +107,21 @@ fn Table.may_give(self, maker: Int, envelope: Int) -> Bool {
 // Returns an envelope that has room for one of the maker's blocks. For variety, it's the one with
 // the fewest of them so far. A tie goes to the emptiest, which leaves fewer blocks to move later.
 fn Table.best_envelope(self, maker: Int) -> Int? {
+  proved require @is_sound(@room.size) and 0 <= maker < @room.size
+  claim if result is some(found) {
+    0 <= found < @room.size and @room[found] > 0 and @may_give(maker, found)
+  } else {
+    every envelope in 0..@room.size { @room[envelope] == 0 or not @may_give(maker, envelope) }
+  }
+
   var best: Int? = none
   for envelope, room in @room {
+    invariant if best is some(found) {
+      0 <= found < @room.size and @room[found] > 0 and @may_give(maker, found)
+    } else {
+      every passed in 0..envelope { @room[passed] == 0 or not @may_give(maker, passed) }
+    }
+
     if room == 0 or not @may_give(maker, envelope) { continue }
     if best is some(rival)
         and (@shares[maker][rival], room) <= (@shares[maker][envelope], @room[rival]) {
@@ -75,25 +137,115 @@ fn Table.best_envelope(self, maker: Int) -> Int? {
 // Places one more of the maker's blocks, moving those of makers that haven't been tried if it has
 // to. Returns false, and changes no share, if there's no way to.
 fn Table.place(edit self, maker: Int, edit tried: Tried) -> Bool {
+  spec members = (old @room).size
+  proved require @is_sound(members) and tried.has_size(members)
+  proved require 0 <= maker < members and not tried.makers[maker]
+  claim @is_sound(members) and @cap == old @cap
+  claim tried.has_size(members) and tried.includes(old tried)
+  claim if not result { identical(self, old self) }
+  claim every envelope in 0..members { @capacity(envelope) == (old self).capacity(envelope) }
+  claim if result { @has_one_more(old self, maker, old tried) }
+
   if @best_envelope(maker) is some(envelope) {
-    @shares[maker][envelope] += 1
+    add_share(edit @shares, maker, envelope, 1)
     @room[envelope] -= 1
     return true
   }
 
   tried.makers[maker] = true
   for envelope in 0..@room.size {
+    invariant identical(self, old self)
+    invariant tried.has_size(members) and tried.includes(old tried) and tried.makers[maker]
+
     if tried.envelopes[envelope] or not @may_give(maker, envelope) { continue }
     tried.envelopes[envelope] = true
     for other in 0..@room.size {
+      invariant identical(self, old self)
+      invariant tried.has_size(members) and tried.includes(old tried) and tried.makers[maker]
+
       if tried.makers[other] or @shares[other][envelope] == 0 { continue }
       if @place(other, edit tried) {
-        @shares[other][envelope] -= 1
-        @shares[maker][envelope] += 1
+        add_share(edit @shares, other, envelope, -1)
+        add_share(edit @shares, maker, envelope, 1)
         return true
       }
     }
   }
 
   false
+}
+
+fn add_share(edit shares: Shares, maker: Int, envelope: Int, change: Int) {
+  proved require is_square(shares, shares.size)
+    and 0 <= maker < shares.size
+    and 0 <= envelope < shares.size
+  claim is_square(shares, (old shares).size)
+  claim every other in 0..shares.size {
+    other == maker or identical(shares[other], (old shares)[other])
+  }
+
+  claim every other in 0..shares.size {
+    shares[maker][other] == (old shares)[maker][other] + if other == envelope { change } else { 0 }
+  }
+
+  claim shares[maker].sum() == (old shares)[maker].sum() + change
+  claim every other in 0..shares.size {
+    received(shares, other)
+      == received(old shares, other) + if other == envelope { change } else { 0 }
+  }
+
+  shares[maker][envelope] += change
+}
+
+spec fn Tried.has_size(self, members: Int) -> Bool {
+  @makers.size == members and @envelopes.size == members
+}
+
+spec fn Tried.includes(self, earlier: Tried) -> Bool {
+  @makers.size == earlier.makers.size
+    and @envelopes.size == earlier.envelopes.size
+    and every maker in 0..@makers.size {
+      if earlier.makers[maker] { @makers[maker] }
+    }
+    and every envelope in 0..@envelopes.size {
+      if earlier.envelopes[envelope] { @envelopes[envelope] }
+    }
+}
+
+// One more of the maker's blocks is placed, and as many of everyone else's. None of the maker's
+// has moved, nor any of a maker who had been tried.
+spec fn Table.has_one_more(self, before: Table, maker: Int, tried: Tried) -> Bool {
+  members = @shares.size
+  is_square(@shares, members)
+    and is_square(before.shares, members)
+    and tried.has_size(members)
+    and 0 <= maker < members
+    and every other in 0..members {
+      @shares[other].sum() == before.shares[other].sum() + Int(other == maker)
+    }
+    and every other in 0..members {
+      if tried.makers[other] { identical(@shares[other], before.shares[other]) }
+    }
+    and every envelope in 0..members { @shares[maker][envelope] >= before.shares[maker][envelope] }
+}
+
+// As many blocks are wanted as were sent, so once all are placed, every envelope is full.
+proof fn no_room_is_left(table: Table, sent: [Size]) {
+  require table.is_sound(sent.size)
+  require every member in 0..sent.size {
+    table.capacity(member) == sent[member] and table.shares[member].sum() == sent[member]
+  }
+
+  claim every member in 0..sent.size { received(table.shares, member) == sent[member] }
+
+  everyone = range_list(0, sent.size)
+  sum_by_rows_or_columns(
+    table.shares,
+    everyone,
+    (row, envelope) => row.get(envelope) else 0,
+    row => row.sum(),
+    envelope => received(table.shares, envelope),
+  )
+  prove table.shares.sum(row => row.sum()) == sent.sum()
+  prove everyone.sum(envelope => received(table.shares, envelope)) == sent.sum()
 }
