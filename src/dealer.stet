@@ -4,6 +4,8 @@
 // This is a maximum flow from makers to envelopes. Blocks are placed one at a time, and one that
 // fits nowhere takes the place of another maker's, which is placed again in its turn.
 
+part proofs/dealer
+
 // `shares[maker][envelope]` is how many of that maker's blocks go in that envelope.
 pub type Shares = List<List<Int>>
 
@@ -39,6 +41,12 @@ pub spec fn is_fair(shares: [List<Int>], sent: [Size], cap: Int) -> Bool {
 pub fn deal(sent: [Size], cap: Int) -> Outcome {
   require cap >= 1
   claim if result is :dealt(shares) { is_fair(shares, sent, cap) }
+  claim if result is :impossible(_) {
+    every shares: Shares { not is_fair(shares, sent, cap) }
+  }
+
+  claim terminates
+  claim never panics except ["deep recursion"]  // It goes at most one level deep for each member.
 
   members = sent.size
   var table = Table {
@@ -63,7 +71,13 @@ pub fn deal(sent: [Size], cap: Int) -> Outcome {
       }
 
       var tried = Tried.nothing(members)
-      if not table.place(maker, edit tried) { return :impossible(tried.maker_list()) }
+      if not table.place(maker, edit tried) {
+        prove every shares: Shares { not is_fair(shares, sent, cap) } by {
+          dead_end_is_final(table, tried, maker, sent, shares)
+        }
+
+        return :impossible(tried.maker_list())
+      }
     }
   }
 
@@ -73,16 +87,6 @@ pub fn deal(sent: [Size], cap: Int) -> Outcome {
 
 // A deal in progress. `room` is how many more blocks each envelope needs.
 type Table { cap: Int, shares: Shares, room: List<Int> }
-
-spec fn Table.is_sound(self, members: Int) -> Bool {
-  keeps_limits(@shares, members, @cap)
-    and @room.size == members
-    and every room in @room { room >= 0 }
-}
-
-spec fn Table.capacity(self, envelope: Int) -> Int {
-  received(@shares, envelope) + (@room.get(envelope) else 0)
-}
 
 // Where the search for one block's place has been.
 type Tried { makers: List<Bool>, envelopes: List<Bool> }
@@ -145,6 +149,12 @@ fn Table.place(edit self, maker: Int, edit tried: Tried) -> Bool {
   claim if not result { identical(self, old self) }
   claim every envelope in 0..members { @capacity(envelope) == (old self).capacity(envelope) }
   claim if result { @has_one_more(old self, maker, old tried) }
+  claim if not result {
+    tried.makers[maker] and @is_exhausted(old tried, tried, none, none)
+  }
+
+  claim terminates
+  decreases tried.makers_left()
 
   if @best_envelope(maker) is some(envelope) {
     add_share(edit @shares, maker, envelope, 1)
@@ -157,11 +167,29 @@ fn Table.place(edit self, maker: Int, edit tried: Tried) -> Bool {
     invariant identical(self, old self)
     invariant tried.has_size(members) and tried.includes(old tried) and tried.makers[maker]
 
+    invariant @is_exhausted(old tried, tried, maker, none)
+    invariant every passed in 0..envelope {
+      if @may_give(maker, passed) { tried.envelopes[passed] }
+    }
+
+    invariant tried.makers_left() < (old tried).makers_left()
+
     if tried.envelopes[envelope] or not @may_give(maker, envelope) { continue }
     tried.envelopes[envelope] = true
     for other in 0..@room.size {
       invariant identical(self, old self)
       invariant tried.has_size(members) and tried.includes(old tried) and tried.makers[maker]
+
+      invariant @is_exhausted(old tried, tried, maker, envelope) and tried.envelopes[envelope]
+      invariant every passed in 0..envelope {
+        if @may_give(maker, passed) { tried.envelopes[passed] }
+      }
+
+      invariant every passed in 0..other {
+        if @shares[passed][envelope] > 0 { tried.makers[passed] }
+      }
+
+      invariant tried.makers_left() < (old tried).makers_left()
 
       if tried.makers[other] or @shares[other][envelope] == 0 { continue }
       if @place(other, edit tried) {
@@ -195,57 +223,4 @@ fn add_share(edit shares: Shares, maker: Int, envelope: Int, change: Int) {
   }
 
   shares[maker][envelope] += change
-}
-
-spec fn Tried.has_size(self, members: Int) -> Bool {
-  @makers.size == members and @envelopes.size == members
-}
-
-spec fn Tried.includes(self, earlier: Tried) -> Bool {
-  @makers.size == earlier.makers.size
-    and @envelopes.size == earlier.envelopes.size
-    and every maker in 0..@makers.size {
-      if earlier.makers[maker] { @makers[maker] }
-    }
-    and every envelope in 0..@envelopes.size {
-      if earlier.envelopes[envelope] { @envelopes[envelope] }
-    }
-}
-
-// One more of the maker's blocks is placed, and as many of everyone else's. None of the maker's
-// has moved, nor any of a maker who had been tried.
-spec fn Table.has_one_more(self, before: Table, maker: Int, tried: Tried) -> Bool {
-  members = @shares.size
-  is_square(@shares, members)
-    and is_square(before.shares, members)
-    and tried.has_size(members)
-    and 0 <= maker < members
-    and every other in 0..members {
-      @shares[other].sum() == before.shares[other].sum() + Int(other == maker)
-    }
-    and every other in 0..members {
-      if tried.makers[other] { identical(@shares[other], before.shares[other]) }
-    }
-    and every envelope in 0..members { @shares[maker][envelope] >= before.shares[maker][envelope] }
-}
-
-// As many blocks are wanted as were sent, so once all are placed, every envelope is full.
-proof fn no_room_is_left(table: Table, sent: [Size]) {
-  require table.is_sound(sent.size)
-  require every member in 0..sent.size {
-    table.capacity(member) == sent[member] and table.shares[member].sum() == sent[member]
-  }
-
-  claim every member in 0..sent.size { received(table.shares, member) == sent[member] }
-
-  everyone = range_list(0, sent.size)
-  sum_by_rows_or_columns(
-    table.shares,
-    everyone,
-    (row, envelope) => row.get(envelope) else 0,
-    row => row.sum(),
-    envelope => received(table.shares, envelope),
-  )
-  prove table.shares.sum(row => row.sum()) == sent.sum()
-  prove everyone.sum(envelope => received(table.shares, envelope)) == sent.sum()
 }
