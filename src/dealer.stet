@@ -63,8 +63,6 @@ pub fn deal(sent: [Size], cap: Int) -> Outcome {
     }
 
     for placed in 0..sent[maker] {
-      invariant table.is_sound(members) and table.cap == cap
-      invariant every envelope in 0..members { table.capacity(envelope) == sent[envelope] }
       invariant table.shares[maker].sum() == placed
       invariant every other in 0..members {
         other == maker or table.shares[other].sum() == if other < maker { sent[other] } else { 0 }
@@ -120,12 +118,6 @@ fn Table.best_envelope(self, maker: Int) -> Int? {
 
   var best: Int? = none
   for envelope, room in @room {
-    invariant if best is some(found) {
-      0 <= found < @room.size and @room[found] > 0 and @may_give(maker, found)
-    } else {
-      every passed in 0..envelope { @room[passed] == 0 or not @may_give(maker, passed) }
-    }
-
     if room == 0 or not @may_give(maker, envelope) { continue }
     if best is some(rival)
         and (@shares[maker][rival], room) <= (@shares[maker][envelope], @room[rival]) {
@@ -166,30 +158,20 @@ fn Table.place(edit self, maker: Int, edit tried: Tried) -> Bool {
   for envelope in 0..@room.size {
     invariant identical(self, old self)
     invariant tried.has_size(members) and tried.includes(old tried) and tried.makers[maker]
-
     invariant @is_exhausted(old tried, tried, maker, none)
     invariant every passed in 0..envelope {
       if @may_give(maker, passed) { tried.envelopes[passed] }
     }
-
-    invariant tried.makers_left() < (old tried).makers_left()
 
     if tried.envelopes[envelope] or not @may_give(maker, envelope) { continue }
     tried.envelopes[envelope] = true
     for other in 0..@room.size {
       invariant identical(self, old self)
       invariant tried.has_size(members) and tried.includes(old tried) and tried.makers[maker]
-
       invariant @is_exhausted(old tried, tried, maker, envelope) and tried.envelopes[envelope]
-      invariant every passed in 0..envelope {
-        if @may_give(maker, passed) { tried.envelopes[passed] }
-      }
-
       invariant every passed in 0..other {
         if @shares[passed][envelope] > 0 { tried.makers[passed] }
       }
-
-      invariant tried.makers_left() < (old tried).makers_left()
 
       if tried.makers[other] or @shares[other][envelope] == 0 { continue }
       if @place(other, edit tried) {

@@ -175,9 +175,11 @@ proof fn dead_end_is_final(table: Table, tried: Tried, stuck: Int, sent: [Size],
       in_envelope(shares, group, envelope) <= in_envelope(table.shares, group, envelope)
     } by {
       if tried.envelopes[envelope] {
+        // The envelope is full, and has only the group's blocks in it.
         prove in_envelope(table.shares, group, envelope) == received(table.shares, envelope)
         prove in_envelope(shares, group, envelope) <= received(shares, envelope)
       } else {
+        // Each of the group is already at the cap for this envelope, or is its owner.
         sum_le(
           everyone,
           maker => cell(shares, group, maker, envelope),
