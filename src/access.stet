@@ -1,13 +1,16 @@
 // Who is calling, and which rows they may reach. A statement takes each table from one of these
 // functions, so a handler can't forget a check.
 
+import error
 import json { Json }
 import keys
 import sql { Row }
 import server/auth
+import server/db { Tx }
 import server/http { SignedIn, Staff }
 import server/row_ids { Id }
 import server/tables
+import server/verbs
 
 // ## Accounts
 
@@ -73,4 +76,53 @@ pub Swap is row_ids.Table {
 
 pub fn hosted_swaps(caller: SignedIn<Text>) -> sql.Writable<Swap, sql.Everyone> {
   Swap.rows().restrict_to("host_id = {account_id(caller)}")
+}
+
+pub fn all_swaps(_: SignedIn<Text>) -> sql.Rows<Swap> { Swap.rows().read_only() }
+
+// ## Callers at one swap
+// A route under /swaps/:swap_id takes a Reader or a Writer. Anyone who's signed in can be either,
+// so roles are tested by the functions that hand out rows.
+
+data InSwap { swap_id: Int }
+
+pub check Reader { pub readonly id: Int, pub readonly swap: Swap }
+
+pub Reader is verbs.Caller<Text> {
+  checks = ["swap exists"]
+  may_write = false
+  fn admit(take by: SignedIn<Text>, given: InSwap, edit tx: Tx) -> Reader {
+    Reader { id: account_id(by), swap: error.found(tx.find<Swap>(Swap.rows(), given.swap_id)) }
+  }
+}
+
+// This holds the swap's lock until the commit, so nothing else changes the swap in the meantime.
+pub check Writer { pub readonly id: Int, pub readonly swap: Swap }
+
+pub Writer is verbs.Caller<Text> {
+  checks = ["swap exists"]
+  fn admit(take by: SignedIn<Text>, given: InSwap, edit tx: Tx) -> Writer {
+    swap = tx.one<Swap>("select * from {Swap.rows()} where id = {given.swap_id} for update")
+    Writer { id: account_id(by), swap: error.found(swap) }
+  }
+}
+
+pub fn Swap.is_closed(self) -> Bool { @closed_at is not none }
+
+fn Swap.check_open(self) {
+  if @is_closed() {
+    fail error.conflict("The swap is closed.", code: "swap_closed")
+  }
+}
+
+fn Swap.check_host(self, caller_id: Int) {
+  if caller_id != @host_id {
+    fail error.forbidden("Only the host may do that.", code: "not_host")
+  }
+}
+
+pub fn editable_swap(writer: Writer) -> sql.Writable<Swap, sql.Everyone> {
+  writer.swap.check_host(writer.id)
+  writer.swap.check_open()
+  Swap.rows().where("id = {writer.swap.id}")
 }

@@ -1,5 +1,6 @@
 // The tables. `stet test` checks every statement in the program against them.
 import server/db
+import server/db_rules
 import server/idempotency_sql
 
 pub type Migrations {}
@@ -35,6 +36,12 @@ pub Migrations is db.Schema {
           closed_at timestamptz);
         create index swap_by_host on swap (host_id)
         """,
+    ),
+    db_rules.always(
+      "swaps_per_host",
+      "account",
+      "10000 >= (select count(*) from swap where host_id = account.id)",
+      message: "An account can host at most 10,000 swaps.",
     ),
   ]
 }

@@ -37,6 +37,10 @@ fn Quilter.add_swap(self, cap: Int, name: Str = "Stars") -> Reply {
   @client.post("/swaps", json.object().text("name", name).int("cap", cap).finish())
 }
 
+fn Quilter.set_cap(self, swap: Int, cap: Int) -> Reply {
+  @client.put("/swaps/{swap}/cap", json.object().int("cap", cap).finish())
+}
+
 // ## Accounts and swaps
 
 test "only staff hand out tokens, and a new token ends the last one" {
@@ -56,5 +60,19 @@ test "a new swap is open, and has a name and a cap of at least 1" {
     expect ann.add_swap(2).body == `{"id":1,"host_id":2,"name":"Stars","cap":2,"closed_at":null}`
     for cap in [0, -1] { expect ann.add_swap(cap).status() == 400 }
     for name in ["", "x".repeat(201), "a\0b"] { expect ann.add_swap(1, name).status() == 400 }
+  })
+}
+
+test "anyone who's signed in sees a swap, but only its host changes the cap" {
+  with_server(() => {
+    (ann, bo) = (add_quilter("ann"), add_quilter("bo"))
+    (swap, other) = (ann.add_swap(2).int_at("id"), ann.add_swap(5).int_at("id"))
+    expect bo.set_cap(swap, 9).status() == 403 and ann.set_cap(swap, 0).status() == 400
+    expect bo.client.get("/swaps/{swap}").int_at("cap") == 2
+    expect ann.set_cap(swap, 3).int_at("cap") == 3
+    expect bo.client.get("/swaps").int_at("items.0.cap") == 3
+    expect bo.client.get("/swaps/{other}").int_at("cap") == 5
+    expect ann.set_cap(99, 3).status() == 404 and bo.client.get("/swaps/99").status() == 404
+    expect anonymous().get("/swaps").status() == 401
   })
 }

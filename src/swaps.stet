@@ -1,12 +1,18 @@
 // The routes for a swap itself.
 import json { Json }
-import server/db { Tx }
+import server/db { Page, Tx }
 import server/http { Created, SignedIn }
+import server/owned
 import server/row
 import server/verbs { Verbs }
-import ./access { Cap, Swap }
+import ./access { Cap, Reader, Swap, Writer }
 
-pub fn add_routes(edit router: http.Router<Text>) { router.change("POST /swaps", add_swap) }
+pub fn add_routes(edit router: http.Router<Text>) {
+  router.change("POST /swaps", add_swap)
+  router.read("GET /swaps", list_swaps)
+  router.query("GET /swaps/:swap_id", show_swap)
+  router.change("PUT /swaps/:swap_id/cap", set_cap)
+}
 
 type Name = Text where 1 <= it.char_count() <= 200
 data NewSwap is Json { name: Name, cap: Cap }
@@ -17,4 +23,19 @@ fn add_swap(caller: SignedIn<Text>, edit tx: Tx, new: NewSwap) -> Created<Swap> 
     values ({access.account_id(caller)}, {new.name}, {new.cap})
     returning *
     """)))
+}
+
+fn list_swaps(caller: SignedIn<Text>, paging: owned.Wanted<100>) -> Page<Swap> {
+  db.page<Swap>(access.all_swaps(caller), "id", paging.page())
+}
+
+fn show_swap(reader: Reader, edit _tx: Tx) -> Swap { reader.swap }
+
+data NewCap is Json { cap: Cap }
+
+fn set_cap(writer: Writer, edit tx: Tx, new: NewCap) -> Swap {
+  row.required(tx.execute_one<Swap>("""
+    update {access.editable_swap(writer)} set cap = {new.cap} where id = {writer.swap.id}
+    returning *
+    """))
 }
