@@ -41,14 +41,10 @@ pub fn sign_in(request: http.SignInRequest, admin_token: keys.Key) -> auth.SignI
 }
 
 pub type Accounts {}
+Accounts is tables.Shared { name = "account" }
 
-Accounts is tables.OfMember {
-  name = "account"
-  member_column = "id"
-}
-
-pub fn accounts_for_staff(staff: Staff<Text>) -> sql.Writable<Accounts, sql.Everyone> {
-  Accounts.whole().for_staff(staff)
+pub fn accounts_for_staff(_: Staff<Text>) -> sql.Writable<Accounts, sql.Everyone> {
+  Accounts.rows()
 }
 
 pub fn account_id(caller: SignedIn<Text>) -> Int {
@@ -125,4 +121,53 @@ pub fn editable_swap(writer: Writer) -> sql.Writable<Swap, sql.Everyone> {
   writer.swap.check_host(writer.id)
   writer.swap.check_open()
   Swap.rows().where("id = {writer.swap.id}")
+}
+
+// ## Members
+
+pub type Members {}
+
+Members is tables.Shared {
+  name = "member"
+  fixed = ["swap_id", "account_id"]
+}
+
+pub data Member is Json, Row { id: Int, name: Text }
+
+fn Swap.members(self) -> sql.Writable<Members, sql.Everyone> {
+  Members.rows().restrict_to("swap_id = {@id}")
+}
+
+fn Swap.has_member(self, edit tx: Tx, id: Int) -> Bool {
+  tx.one<Int>("select account_id from {@members()} where account_id = {id}") is not none
+}
+
+fn Swap.named_members(self) -> sql.Rows<Member> {
+  """
+    select account.id, account.name
+    from {@members()} join {Accounts.rows()} on account.id = member.account_id
+    """
+}
+
+fn not_a_member() -> error.Error { error.forbidden("Join the swap first.", code: "not_member") }
+
+// The host and the members see who's in a swap.
+pub fn visible_members(reader: Reader, edit tx: Tx) -> sql.Rows<Member> {
+  if reader.id != reader.swap.host_id and not reader.swap.has_member(edit tx, reader.id) {
+    fail not_a_member()
+  }
+
+  reader.swap.named_members()
+}
+
+pub fn own_membership(writer: Writer) -> sql.Writable<Members, sql.Everyone> {
+  writer.swap.check_open()
+  writer.swap.members().restrict_to("account_id = {writer.id}")
+}
+
+// A member may leave, and the host may remove anyone.
+pub fn member_removal(writer: Writer, member_id: Int) -> sql.Statement {
+  if member_id != writer.id { writer.swap.check_host(writer.id) }
+  writer.swap.check_open()
+  "delete from {writer.swap.members()} where account_id = {member_id}"
 }

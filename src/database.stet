@@ -43,5 +43,20 @@ pub Migrations is db.Schema {
       "10000 >= (select count(*) from swap where host_id = account.id)",
       message: "An account can host at most 10,000 swaps.",
     ),
+    db.step(
+      "create_member",
+      """
+        create table member (
+          swap_id bigint not null references swap,
+          account_id bigint not null references account,
+          primary key (swap_id, account_id))
+        """,
+    ),
+    db_rules.always(
+      "members_per_swap",
+      "swap",
+      "500 >= (select count(*) from member where swap_id = swap.id)",
+      message: "A swap can have at most 500 members.",
+    ),
   ]
 }

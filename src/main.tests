@@ -41,6 +41,12 @@ fn Quilter.set_cap(self, swap: Int, cap: Int) -> Reply {
   @client.put("/swaps/{swap}/cap", json.object().int("cap", cap).finish())
 }
 
+fn Quilter.join(self, swap: Int) -> Reply { @client.post("/swaps/{swap}/members", "") }
+
+fn Quilter.remove(self, swap: Int, member: Quilter) -> Reply {
+  @client.delete("/swaps/{swap}/members/{member.id}")
+}
+
 // ## Accounts and swaps
 
 test "only staff hand out tokens, and a new token ends the last one" {
@@ -74,5 +80,35 @@ test "anyone who's signed in sees a swap, but only its host changes the cap" {
     expect bo.client.get("/swaps/{other}").int_at("cap") == 5
     expect ann.set_cap(99, 3).status() == 404 and bo.client.get("/swaps/99").status() == 404
     expect anonymous().get("/swaps").status() == 401
+  })
+}
+
+// ## Members
+
+test "joining twice is joining once, and only the host and members see who's in" {
+  with_server(() => {
+    (host, ann, bo) = (add_quilter("host"), add_quilter("ann"), add_quilter("bo"))
+    (swap, other) = (host.add_swap(1).int_at("id"), host.add_swap(1).int_at("id"))
+    expect ann.join(swap).status() == 204 and ann.join(swap).status() == 204
+    expect bo.join(other).status() == 204 and bo.join(99).status() == 404
+    for viewer in [host, ann] {
+      members = viewer.client.get("/swaps/{swap}/members")
+      expect members.int_at("items.size") == 1 and members.text_at("items.0.name") == "ann"
+    }
+
+    expect bo.client.get("/swaps/{swap}/members").status() == 403
+  })
+}
+
+test "a member may leave, and only the host removes someone else" {
+  with_server(() => {
+    (host, ann, bo) = (add_quilter("host"), add_quilter("ann"), add_quilter("bo"))
+    (swap, other) = (host.add_swap(1).int_at("id"), bo.add_swap(1).int_at("id"))
+    _ = (ann.join(swap), bo.join(swap), ann.join(other))
+    expect bo.remove(swap, ann).status() == 403
+    expect bo.remove(swap, bo).status() == 204 and host.remove(swap, ann).status() == 204
+    expect host.remove(swap, ann).status() == 404
+    expect host.client.get("/swaps/{swap}/members").int_at("items.size") == 0
+    expect bo.client.get("/swaps/{other}/members").int_at("items.size") == 1
   })
 }

@@ -1,0 +1,29 @@
+// The routes for who's in a swap. A member's id is their account's.
+import server/db { Page, Tx }
+import server/http
+import server/owned
+import server/verbs { Verbs }
+import ./access { Member, Reader, Writer }
+
+pub fn add_routes(edit router: http.Router<Text>) {
+  router.change("POST /swaps/:swap_id/members", join)
+  router.query("GET /swaps/:swap_id/members", list_members)
+  router.change("DELETE /swaps/:swap_id/members/:member_id", remove_member)
+}
+
+fn join(writer: Writer, edit tx: Tx) {
+  tx.execute("""
+    insert into {access.own_membership(writer)} (swap_id, account_id)
+    values ({writer.swap.id}, {writer.id})
+    on conflict (swap_id, account_id) do nothing
+    """)
+}
+
+fn list_members(reader: Reader, edit tx: Tx, paging: owned.Wanted<500>) -> Page<Member> {
+  members = access.visible_members(reader, edit tx)
+  tx.page<Member>(members, "id", paging.page())
+}
+
+fn remove_member(writer: Writer, edit tx: Tx, member_id: Int) {
+  tx.must_change(access.member_removal(writer, member_id))
+}
