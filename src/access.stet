@@ -77,8 +77,8 @@ pub fn hosted_swaps(caller: SignedIn<Text>) -> sql.Writable<Swap, sql.Everyone> 
 pub fn all_swaps(_: SignedIn<Text>) -> sql.Rows<Swap> { Swap.rows().read_only() }
 
 // ## Callers at one swap
-// A route under /swaps/:swap_id takes a Reader or a Writer. Anyone who's signed in can be either,
-// so roles are tested by the functions that hand out rows.
+// A route under /swaps/:swap_id takes a Reader, or locks the swap to get a Writer. Anyone who's
+// signed in can be either, so roles are tested by the functions that hand out rows.
 
 data InSwap { swap_id: Int }
 
@@ -95,12 +95,10 @@ pub Reader is verbs.Caller<Text> {
 // This holds the swap's lock until the commit, so nothing else changes the swap in the meantime.
 pub check Writer { pub readonly id: Int, pub readonly swap: Swap }
 
-pub Writer is verbs.Caller<Text> {
-  checks = ["swap exists"]
-  fn admit(take by: SignedIn<Text>, given: InSwap, edit tx: Tx) -> Writer {
-    swap = tx.one<Swap>("select * from {Swap.rows()} where id = {given.swap_id} for update")
-    Writer { id: account_id(by), swap: error.found(swap) }
-  }
+// This can't be an `admit`, which runs in a read-only transaction ahead of a large body.
+pub fn lock_swap(caller: SignedIn<Text>, edit tx: Tx, swap_id: Int) -> Writer {
+  swap = error.found(tx.find_for_update<Swap>(Swap.rows(), swap_id))
+  Writer { id: account_id(caller), swap }
 }
 
 pub fn Swap.is_closed(self) -> Bool { @closed_at is not none }
@@ -132,7 +130,7 @@ Members is tables.Shared {
   fixed = ["swap_id", "account_id"]
 }
 
-pub data Member is Json, Row { id: Int, name: Text }
+pub data Member is Json, Row { id: Int, name: Text, blocks_sent: Int }
 
 fn Swap.members(self) -> sql.Writable<Members, sql.Everyone> {
   Members.rows().restrict_to("swap_id = {@id}")
@@ -144,7 +142,8 @@ fn Swap.has_member(self, edit tx: Tx, id: Int) -> Bool {
 
 fn Swap.named_members(self) -> sql.Rows<Member> {
   """
-    select account.id, account.name
+    select account.id, account.name,
+      (select count(*) from {@blocks()} where block.maker_id = account.id) as blocks_sent
     from {@members()} join {Accounts.rows()} on account.id = member.account_id
     """
 }
@@ -165,9 +164,47 @@ pub fn own_membership(writer: Writer) -> sql.Writable<Members, sql.Everyone> {
   writer.swap.members().restrict_to("account_id = {writer.id}")
 }
 
-// A member may leave, and the host may remove anyone.
+// A member may leave, and the host may remove anyone. Their blocks go with them.
 pub fn member_removal(writer: Writer, member_id: Int) -> sql.Statement {
   if member_id != writer.id { writer.swap.check_host(writer.id) }
   writer.swap.check_open()
   "delete from {writer.swap.members()} where account_id = {member_id}"
+}
+
+// ## Blocks
+
+pub data Block is Json, Row { id: Id<Block>, maker_id: Int, description: Text }
+
+Block is tables.Shared {
+  name = "block"
+  fixed = ["swap_id", "maker_id"]
+}
+
+pub Block is row_ids.Table {
+  Key = Int
+  fn column() -> row_ids.Column { Block.whole().ids_in("id") }
+}
+
+fn Swap.blocks(self) -> sql.Writable<Block, sql.Everyone> {
+  Block.rows().restrict_to("swap_id = {@id}")
+}
+
+// The host reaches all of a swap's blocks, and anyone else only their own.
+fn Swap.blocks_for(self, caller_id: Int) -> sql.Writable<Block, sql.Everyone> {
+  if caller_id == @host_id { @blocks() } else { @blocks().where("maker_id = {caller_id}") }
+}
+
+pub fn visible_blocks(reader: Reader) -> sql.Rows<Block> {
+  reader.swap.blocks_for(reader.id).read_only()
+}
+
+pub fn own_blocks(writer: Writer, edit tx: Tx) -> sql.Writable<Block, sql.Everyone> {
+  writer.swap.check_open()
+  if not writer.swap.has_member(edit tx, writer.id) { fail not_a_member() }
+  writer.swap.blocks().restrict_to("maker_id = {writer.id}")
+}
+
+pub fn block_withdrawal(writer: Writer, block_id: Int) -> sql.Statement {
+  writer.swap.check_open()
+  "delete from {writer.swap.blocks_for(writer.id)} where id = {block_id}"
 }

@@ -58,5 +58,33 @@ pub Migrations is db.Schema {
       "500 >= (select count(*) from member where swap_id = swap.id)",
       message: "A swap can have at most 500 members.",
     ),
+    db.step(
+      "create_block",
+      """
+        create table block (
+          id bigserial primary key,
+          swap_id bigint not null,
+          maker_id bigint not null,
+          description text not null,
+          unique (swap_id, maker_id, id),
+          foreign key (swap_id, maker_id) references member on delete cascade);
+        create index block_by_swap on block (swap_id, id)
+        """,
+    ),
+    db_rules.always(
+      "blocks_per_member",
+      "member",
+      """
+        1000 >= (
+          select count(*) from block where swap_id = member.swap_id and maker_id = member.account_id)
+        """,
+      message: "A member can send at most 1,000 blocks to a swap.",
+    ),
+    db_rules.always(
+      "blocks_per_swap",
+      "swap",
+      "50000 >= (select count(*) from block where swap_id = swap.id)",
+      message: "A swap can have at most 50,000 blocks.",
+    ),
   ]
 }

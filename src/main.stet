@@ -10,6 +10,7 @@ import server/db { Db, Tx }
 import server/http
 import ./access { Role }
 import ./accounts
+import ./blocks
 import ./database
 import ./members
 import ./swaps
@@ -18,6 +19,7 @@ fn add_routes(edit router: http.Router<Text>) {
   accounts.add_routes(edit router)
   swaps.add_routes(edit router)
   members.add_routes(edit router)
+  blocks.add_routes(edit router)
   router.health("/healthz", () => true)
 }
 

@@ -47,6 +47,29 @@ fn Quilter.remove(self, swap: Int, member: Quilter) -> Reply {
   @client.delete("/swaps/{swap}/members/{member.id}")
 }
 
+fn Quilter.register(self, swap: Int, descriptions: [Text]) -> Reply {
+  @client.post("/swaps/{swap}/blocks", json.object().put("descriptions", descriptions).finish())
+}
+
+fn Quilter.blocks(self, swap: Int) -> Reply { @client.get("/swaps/{swap}/blocks") }
+
+fn Quilter.withdraw(self, swap: Int, block: Int) -> Reply {
+  @client.delete("/swaps/{swap}/blocks/{block}")
+}
+
+fn batch(name: Str, count: Int) -> List<Text> { List.filled_by(count, i => "{name}'s no. {i}") }
+
+// Adds a quilter who joins the swap and registers this many blocks.
+fn add_member(swap: Int, name: Str, count: Int) -> Quilter {
+  member = add_quilter(name)
+  expect member.join(swap).status() == 204
+  if count > 0 {
+    expect member.register(swap, batch(name, count)).status() == 201
+  }
+
+  member
+}
+
 // ## Accounts and swaps
 
 test "only staff hand out tokens, and a new token ends the last one" {
@@ -110,5 +133,66 @@ test "a member may leave, and only the host removes someone else" {
     expect host.remove(swap, ann).status() == 404
     expect host.client.get("/swaps/{swap}/members").int_at("items.size") == 0
     expect bo.client.get("/swaps/{other}/members").int_at("items.size") == 1
+  })
+}
+
+// ## Blocks
+
+test "a member registers a whole batch or none of it" {
+  with_server(() => {
+    (host, ann) = (add_quilter("host"), add_quilter("ann"))
+    swap = host.add_swap(1).int_at("id")
+    expect ann.register(swap, ["Star"]).text_at("code") == "not_member"
+    _ = ann.join(swap)
+    expect ann.register(swap, []).status() == 400
+    for bad in ["", "x".repeat(201), "a\0b"] {
+      expect ann.register(swap, ["Star", bad]).status() == 400
+    }
+
+    added = ann.register(swap, ["Ohio \"Star\", \{blue}", "NULL"])
+    expect added.status() == 201 and added.json_at("blocks") == ann.blocks(swap).json_at("items")
+    expect added.text_at("blocks.0.description") == "Ohio \"Star\", \{blue}"
+    expect added.text_at("blocks.1.description") == "NULL"
+    expect ann.client.get("/swaps/{swap}/members").int_at("items.0.blocks_sent") == 2
+  })
+}
+
+test "only its maker and the host see or withdraw a block" {
+  with_server(() => {
+    host = add_quilter("host")
+    swap = host.add_swap(1).int_at("id")
+    (ann, bo) = (add_member(swap, "ann", 2), add_member(swap, "bo", 1))
+    expect [host, ann, bo].map(viewer => viewer.blocks(swap).int_at("items.size")) == [3, 2, 1]
+
+    (first, second) = (ann.blocks(swap).int_at("items.0.id"), ann.blocks(swap).int_at("items.1.id"))
+    expect bo.withdraw(swap, first).status() == 404
+    expect bo.withdraw(bo.add_swap(1).int_at("id"), first).status() == 404
+    expect ann.withdraw(swap, first).status() == 204 and host.withdraw(swap, second).status() == 204
+    expect host.blocks(swap).int_at("items.size") == 1
+
+    expect bo.remove(swap, bo).status() == 204
+    expect host.blocks(swap).int_at("items.size") == 0
+  })
+}
+
+test "two batches at once can't take a member past their quota" {
+  set_time_limit(120s)
+  with_server(() => {
+    swap = add_quilter("host").add_swap(1).int_at("id")
+    ann = add_member(swap, "ann", 998)
+    statuses = tasks.map_index(2, _ => ann.register(swap, batch("ann", 2)).status())
+    expect statuses.sorted() == [201, 409]
+    expect ann.register(swap, ["Star"]).contains("at most 1,000 blocks")
+  })
+}
+
+test "a retry doesn't register a batch twice, even if a reply is lost" {
+  with_server(() => {
+    swap = add_quilter("host").add_swap(1).int_at("id")
+    ann = add_member(swap, "ann", 0)
+    retrier = Quilter { id: ann.id, client: ann.client.with_header("idempotency-key", "k") }
+    _ = simulate(only: [:lost_reply], () => retrier.register(swap, batch("ann", 2)))
+    expect retrier.register(swap, batch("ann", 2)).status() == 201
+    expect ann.blocks(swap).int_at("items.size") == 2
   })
 }

@@ -1,9 +1,9 @@
 // The routes for who's in a swap. A member's id is their account's.
 import server/db { Page, Tx }
-import server/http
+import server/http { SignedIn }
 import server/owned
 import server/verbs { Verbs }
-import ./access { Member, Reader, Writer }
+import ./access { Member, Reader }
 
 pub fn add_routes(edit router: http.Router<Text>) {
   router.change("POST /swaps/:swap_id/members", join)
@@ -11,7 +11,8 @@ pub fn add_routes(edit router: http.Router<Text>) {
   router.change("DELETE /swaps/:swap_id/members/:member_id", remove_member)
 }
 
-fn join(writer: Writer, edit tx: Tx) {
+fn join(caller: SignedIn<Text>, edit tx: Tx, swap_id: Int) {
+  writer = access.lock_swap(caller, edit tx, swap_id)
   tx.execute("""
     insert into {access.own_membership(writer)} (swap_id, account_id)
     values ({writer.swap.id}, {writer.id})
@@ -24,6 +25,7 @@ fn list_members(reader: Reader, edit tx: Tx, paging: owned.Wanted<500>) -> Page<
   tx.page<Member>(members, "id", paging.page())
 }
 
-fn remove_member(writer: Writer, edit tx: Tx, member_id: Int) {
+fn remove_member(caller: SignedIn<Text>, edit tx: Tx, swap_id: Int, member_id: Int) {
+  writer = access.lock_swap(caller, edit tx, swap_id)
   tx.must_change(access.member_removal(writer, member_id))
 }

@@ -5,7 +5,7 @@ import server/http { Created, SignedIn }
 import server/owned
 import server/row
 import server/verbs { Verbs }
-import ./access { Cap, Reader, Swap, Writer }
+import ./access { Cap, Reader, Swap }
 
 pub fn add_routes(edit router: http.Router<Text>) {
   router.change("POST /swaps", add_swap)
@@ -33,7 +33,8 @@ fn show_swap(reader: Reader, edit _tx: Tx) -> Swap { reader.swap }
 
 data NewCap is Json { cap: Cap }
 
-fn set_cap(writer: Writer, edit tx: Tx, new: NewCap) -> Swap {
+fn set_cap(caller: SignedIn<Text>, edit tx: Tx, swap_id: Int, new: NewCap) -> Swap {
+  writer = access.lock_swap(caller, edit tx, swap_id)
   row.required(tx.execute_one<Swap>("""
     update {access.editable_swap(writer)} set cap = {new.cap} where id = {writer.swap.id}
     returning *

@@ -1,0 +1,50 @@
+// The routes for the blocks that members send in.
+import json { Json }
+import server/db { Page, Tx }
+import server/http { Created, SignedIn }
+import server/owned
+import server/verbs { Verbs }
+import ./access { Block, Reader }
+
+pub fn add_routes(edit router: http.Router<Text>) {
+  // The largest batch fits, even if JSON takes 12 bytes to escape each of its characters.
+  router.with(http.Options { max_body: 2_500_000 }, group => {
+    group.change("POST /swaps/:swap_id/blocks", register_blocks)
+  })
+
+  router.query("GET /swaps/:swap_id/blocks", list_blocks)
+  router.change("DELETE /swaps/:swap_id/blocks/:block_id", withdraw_block)
+}
+
+type Description = Text where 1 <= it.char_count() <= 200
+type Descriptions = List<Description> where 1 <= it.size <= 1000
+
+data Batch is Json { descriptions: Descriptions }
+data Registered is Json { blocks: List<Block> }
+
+fn register_blocks(
+  caller: SignedIn<Text>,
+  edit tx: Tx,
+  swap_id: Int,
+  batch: Batch,
+) -> Created<Registered> {
+  writer = access.lock_swap(caller, edit tx, swap_id)
+  own = access.own_blocks(writer, edit tx)
+  blocks = tx.execute_all<Block>("""
+    insert into {own} (swap_id, maker_id, description)
+    select {writer.swap.id}, {writer.id}, description
+    from unnest({batch.descriptions}::text[]) with ordinality as batch (description, place)
+    order by place
+    returning *
+    """)
+  Created(Registered { blocks })
+}
+
+fn list_blocks(reader: Reader, edit tx: Tx, paging: owned.Wanted<1000>) -> Page<Block> {
+  tx.page<Block>(access.visible_blocks(reader), "id", paging.page())
+}
+
+fn withdraw_block(caller: SignedIn<Text>, edit tx: Tx, swap_id: Int, block_id: Int) {
+  writer = access.lock_swap(caller, edit tx, swap_id)
+  tx.must_change(access.block_withdrawal(writer, block_id))
+}
