@@ -8,9 +8,11 @@ import sql { Row }
 import server/auth
 import server/db { Tx }
 import server/http { SignedIn, Staff }
+import server/row
 import server/row_ids { Id }
 import server/tables
 import server/verbs
+import ./allocation { Allocation, Batch }
 
 // ## Accounts
 
@@ -207,4 +209,38 @@ pub fn own_blocks(writer: Writer, edit tx: Tx) -> sql.Writable<Block, sql.Everyo
 pub fn block_withdrawal(writer: Writer, block_id: Int) -> sql.Statement {
   writer.swap.check_open()
   "delete from {writer.swap.blocks_for(writer.id)} where id = {block_id}"
+}
+
+// ## Allocations
+
+type Allocations {}
+Allocations is tables.Shared { name = "allocation" }
+
+fn Swap.allocations(self) -> sql.Writable<Allocations, sql.Everyone> {
+  Allocations.rows().restrict_to("swap_id = {@id}")
+}
+
+// The host of an open swap, who holds its lock.
+pub check Closer { pub readonly swap: Swap }
+
+// Returns none if the swap is already closed.
+pub fn closer(writer: Writer) -> Closer? {
+  writer.swap.check_host(writer.id)
+  if writer.swap.is_closed() { none } else { Closer { swap: writer.swap } }
+}
+
+pub fn Closer.batches(self, edit tx: Tx) -> List<Batch> {
+  tx.all<Batch>("""
+    select maker_id, array_agg(id order by id) as block_ids from {@swap.blocks()}
+    group by maker_id order by maker_id
+    """)
+}
+
+pub fn Closer.close(self, edit tx: Tx, allocations: [Allocation]) -> Swap {
+  _ = tx.insert_all(@swap.allocations(), allocations)
+  row.required(
+    tx.execute_one<Swap>(
+      "update {Swap.rows()} set closed_at = now() where id = {@swap.id} returning *"
+    )
+  )
 }

@@ -86,5 +86,19 @@ pub Migrations is db.Schema {
       "50000 >= (select count(*) from block where swap_id = swap.id)",
       message: "A swap can have at most 50,000 blocks.",
     ),
+    db.step(
+      "create_allocation",
+      """
+        create table allocation (
+          block_id bigint primary key,
+          swap_id bigint not null,
+          maker_id bigint not null,
+          recipient_id bigint not null,
+          constraint not_their_own check (recipient_id <> maker_id),
+          foreign key (swap_id, maker_id, block_id) references block (swap_id, maker_id, id),
+          foreign key (swap_id, recipient_id) references member);
+        create index allocation_by_envelope on allocation (swap_id, recipient_id, maker_id)
+        """,
+    ),
   ]
 }

@@ -11,6 +11,7 @@ import server/http
 import ./access { Role }
 import ./accounts
 import ./blocks
+import ./closing
 import ./database
 import ./members
 import ./swaps
@@ -20,6 +21,7 @@ fn add_routes(edit router: http.Router<Text>) {
   swaps.add_routes(edit router)
   members.add_routes(edit router)
   blocks.add_routes(edit router)
+  closing.add_routes(edit router)
   router.health("/healthz", () => true)
 }
 

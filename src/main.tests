@@ -70,6 +70,27 @@ fn add_member(swap: Int, name: Str, count: Int) -> Quilter {
   member
 }
 
+fn Quilter.close(self, swap: Int) -> Reply { @client.post("/swaps/{swap}/close", "") }
+
+fn Quilter.sees_open(self, swap: Int) -> Bool {
+  @client.get("/swaps/{swap}").json_at("closed_at") == "null"
+}
+
+data Gathering { swap: Int, host: Quilter, members: List<Quilter> }
+
+// An open swap, with a member for each count of blocks.
+fn gather(cap: Int, counts: [Int]) -> Gathering {
+  host = add_quilter("host")
+  swap = host.add_swap(cap).int_at("id")
+  var members = List<Quilter>()
+  for at, count in counts { members.push(add_member(swap, "quilter{at}", count)) }
+  Gathering { swap, host, members }
+}
+
+fn stored_allocations() -> List<List<Text?>> {
+  test_db.rows("select * from allocation order by block_id")
+}
+
 // ## Accounts and swaps
 
 test "only staff hand out tokens, and a new token ends the last one" {
@@ -194,5 +215,72 @@ test "a retry doesn't register a batch twice, even if a reply is lost" {
     _ = simulate(only: [:lost_reply], () => retrier.register(swap, batch("ann", 2)))
     expect retrier.register(swap, batch("ann", 2)).status() == 201
     expect ann.blocks(swap).int_at("items.size") == 2
+  })
+}
+
+// ## Closing
+
+test "only the host closes a swap, and closing it again changes nothing" {
+  with_server(() => {
+    Gathering { swap, host, members } = gather(2, [3, 2, 2, 1])
+    expect members[0].close(swap).status() == 403 and host.sees_open(swap)
+
+    closed = host.close(swap)
+    dealt = stored_allocations()
+    expect closed.status() == 200 and not host.sees_open(swap) and dealt.size == 8
+
+    kill()
+    wait(1h)
+    start([])
+    again = host.close(swap)
+    expect again.status() == 200 and again.body == closed.body and stored_allocations() == dealt
+    expect members[0].close(swap).status() == 403
+  })
+}
+
+test "with no deal, the swap stays open until the cap or the batches allow one" {
+  with_server(() => {
+    Gathering { swap, host, members } = gather(1, [3, 3, 1, 1])
+    refused = host.close(swap)
+    expect refused.status() == 409 and refused.text_at("code") == "no_deal"
+    expect refused.json_at("maker_ids") == json.encode([members[0].id, members[1].id])
+    expect host.sees_open(swap) and stored_allocations().is_empty()
+
+    // No cap helps someone who sent more than all the others together.
+    expect members[0].register(swap, batch("more", 3)).status() == 201
+    expect host.set_cap(swap, Int.max_value()).status() == 200
+    expect host.close(swap).json_at("maker_ids") == json.encode([members[0].id])
+
+    _ = members[0].withdraw(swap, members[0].blocks(swap).int_at("items.0.id"))
+    expect host.close(swap).status() == 200 and stored_allocations().size == 10
+  })
+}
+
+test "a swap with no blocks closes, and one with a single maker doesn't" {
+  with_server(() => {
+    Gathering { swap, host, members: _ } = gather(5, [0, 1])
+    expect host.close(swap).text_at("code") == "no_deal"
+    expect host.close(host.add_swap(1).int_at("id")).status() == 200
+  })
+}
+
+test "nothing about a closed swap can be changed" {
+  with_server(() => {
+    Gathering { swap, host, members } = gather(1, [1, 1, 0])
+    (ann, idle) = (members[0], members[2])
+    block = ann.blocks(swap).int_at("items.0.id")
+    expect host.close(swap).status() == 200
+    replies = [
+      host.set_cap(swap, 2),
+      host.join(swap),
+      host.remove(swap, ann),
+      idle.remove(swap, idle),
+      ann.register(swap, ["Late"]),
+      ann.withdraw(swap, block),
+      host.withdraw(swap, block),
+    ]
+    for reply in replies {
+      expect reply.status() == 409 and reply.text_at("code") == "swap_closed"
+    }
   })
 }

@@ -1,0 +1,30 @@
+// The route that closes a swap and deals out its blocks.
+import json { Json }
+import server/db { Tx }
+import server/http { SignedIn }
+import server/verbs { Verbs }
+import ./access
+import ./allocation
+
+pub fn add_routes(edit router: http.Router<Text>) {
+  // The largest swaps take longer to deal than a request usually may. A repeat needs no key, since
+  // it finds the swap closed.
+  router.with(http.Options { cpu: 10s }, group => {
+    group.change("POST /swaps/:swap_id/close", close_swap, key: :ignored)
+  })
+}
+
+data NoDeal is Json { error: Literal, code: Literal, maker_ids: List<Int> }
+
+fn close_swap(caller: SignedIn<Text>, edit tx: Tx, swap_id: Int) -> http.Response {
+  writer = access.lock_swap(caller, edit tx, swap_id)
+  closer = access.closer(writer) else return http.json(200, json.encode(writer.swap))
+  match allocation.allocate(swap_id, closer.batches(edit tx), closer.swap.cap) {
+    :dealt(allocations) => http.json(200, json.encode(closer.close(edit tx, allocations)))
+    :impossible(maker_ids) => http.json(409, json.encode(NoDeal {
+      error: "No deal exists: these makers sent more blocks than the envelopes can take from them.",
+      code: "no_deal",
+      maker_ids,
+    }))
+  }
+}
