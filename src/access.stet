@@ -244,3 +244,33 @@ pub fn Closer.close(self, edit tx: Tx, allocations: [Allocation]) -> Swap {
     )
   )
 }
+
+// A block in someone's envelope.
+pub data DealtBlock is Json, Row {
+  id: Int,
+  description: Text,
+  maker_id: Int,
+  maker_name: Text,
+  recipient_id: Int,
+}
+
+pub data Dealt { members: sql.Rows<Member>, blocks: sql.Rows<DealtBlock> }
+
+pub fn dealt(reader: Reader) -> Dealt {
+  swap = reader.swap
+  swap.check_host(reader.id)
+  if not swap.is_closed() {
+    fail error.conflict("The swap is still open.", code: "swap_open")
+  }
+
+  Dealt {
+    members: swap.named_members(),
+    blocks: """
+      select block.id, block.description, block.maker_id, account.name as maker_name,
+        allocation.recipient_id
+      from {swap.allocations()}
+      join {swap.blocks()} on block.id = allocation.block_id
+      join {Accounts.rows()} on account.id = block.maker_id
+      """,
+  }
+}

@@ -13,6 +13,7 @@ import ./accounts
 import ./blocks
 import ./closing
 import ./database
+import ./envelopes
 import ./members
 import ./swaps
 
@@ -22,6 +23,7 @@ fn add_routes(edit router: http.Router<Text>) {
   members.add_routes(edit router)
   blocks.add_routes(edit router)
   closing.add_routes(edit router)
+  envelopes.add_routes(edit router)
   router.health("/healthz", () => true)
 }
 

@@ -1,5 +1,5 @@
 // These tests run the real server beside an empty database, on a simulated network and clock.
-import json
+import json { Json }
 import keys { FakeKeys }
 import tasks
 import server/db { Schema }
@@ -282,5 +282,65 @@ test "nothing about a closed swap can be changed" {
     for reply in replies {
       expect reply.status() == 409 and reply.text_at("code") == "swap_closed"
     }
+  })
+}
+
+// ## Envelopes
+
+data Listed<T> { items: List<T> }
+Listed<T: Json> is Json
+data SentBlock is Json { id: Int, maker_id: Int, description: Text }
+data Owner is Json { id: Int }
+data Packed is Json { member: Owner, blocks: List<SentBlock> }
+
+// Holds what the host is told against what the members registered, by the spec's own words.
+fn expect_fair_envelopes(host: Quilter, swap: Int) {
+  cap = host.client.get("/swaps/{swap}").int_at("cap")
+  sent = json.decode<Listed<SentBlock>>(host.blocks(swap).body).items
+  envelopes = json.decode<Listed<Packed>>(host.client.get("/swaps/{swap}/envelopes").body).items
+  expect envelopes.flat_map(envelope => envelope.blocks).sorted_by(block => block.id) == sent
+  for envelope in envelopes {
+    makers = envelope.blocks.map(block => block.maker_id)
+    expect makers.size == sent.count(block => block.maker_id == envelope.member.id)
+    expect not makers.has(envelope.member.id)
+    expect makers.all(maker => makers.count(other => other == maker) <= cap)
+  }
+}
+
+test "only the host is told what goes in each envelope, and only once the swap is closed" {
+  with_server(() => {
+    Gathering { swap, host, members } = gather(1, [1, 1, 0])
+    (ann, bo, idle) = (members[0], members[1], members[2])
+    path = "/swaps/{swap}/envelopes"
+    expect host.client.get(path).text_at("code") == "swap_open"
+    _ = host.close(swap)
+
+    envelope = host.client.get("{path}/{ann.id}")
+    expect envelope.text_at("member.name") == "quilter0" and envelope.int_at("blocks.size") == 1
+    expect envelope.text_at("blocks.0.description") == "quilter1's no. 0"
+    expect envelope.int_at("blocks.0.maker_id") == bo.id
+    expect envelope.text_at("blocks.0.maker_name") == "quilter1"
+    expect host.client.get("{path}/{idle.id}").int_at("blocks.size") == 0
+    expect host.client.get("{path}/{host.id}").status() == 404
+
+    next = host.client.get("{path}?limit=2").text_at("next")
+    expect host.client.get("{path}?after={next}").int_at("items.0.member.id") == idle.id
+    for client in [ann.client, admin()] {
+      expect client.get(path).status() == 403 and client.get("{path}/{ann.id}").status() == 403
+    }
+  })
+}
+
+test "uneven batches are dealt fairly, with the host taking part, and swaps don't mix" {
+  with_server(() => {
+    Gathering { swap, host, members } = gather(2, [7, 1, 5, 0, 3])
+    other = host.add_swap(3).int_at("id")
+    _ = (host.join(swap), host.register(swap, batch("host", 4)))
+    for member in members[..2] {
+      _ = (member.join(other), member.register(other, batch("b", 3)))
+    }
+
+    for closed in [swap, other] { expect host.close(closed).status() == 200 }
+    for closed in [swap, other] { expect_fair_envelopes(host, closed) }
   })
 }
