@@ -100,5 +100,37 @@ pub Migrations is db.Schema {
         create index allocation_by_envelope on allocation (swap_id, recipient_id, maker_id)
         """,
     ),
+
+    // No route should be able to break the rules below. They're for one that has a bug, and for
+    // other programs.
+    db_rules.always(
+      "dealt_exactly_when_closed",
+      "member",
+      """
+        (select count(*) from allocation
+          where swap_id = member.swap_id and recipient_id = member.account_id)
+        = (select count(*) from block join swap on swap.id = block.swap_id
+          where block.swap_id = member.swap_id and block.maker_id = member.account_id
+            and swap.closed_at is not null)
+        """,
+    ),
+    db_rules.always(
+      "within_cap",
+      "swap",
+      """
+        not exists (
+          select 1 from allocation where swap_id = swap.id
+          group by recipient_id, maker_id having count(*) > swap.cap)
+        """,
+    ),
+    db_rules.on_update("closed_swap_is_final", "swap", "old.closed_at is null"),
+    db_rules.on_insert(
+      "block_joins_open_swap",
+      "block",
+      "exists (select 1 from swap where id = new.swap_id and closed_at is null)",
+    ),
+    db_rules.on_update("block_is_never_edited", "block", "false"),
+    db_rules.on_update("allocation_is_never_edited", "allocation", "false"),
+    db_rules.on_delete("allocation_is_never_deleted", "allocation", "false"),
   ]
 }
