@@ -152,12 +152,12 @@ fn Swap.named_members(self) -> sql.Rows<Member> {
 
 fn not_a_member() -> error.Error { error.forbidden("Join the swap first.", code: "not_member") }
 
-// The host and the members see who's in a swap.
-pub fn visible_members(reader: Reader, edit tx: Tx) -> sql.Rows<Member> {
-  if reader.id != reader.swap.host_id and not reader.swap.has_member(edit tx, reader.id) {
-    fail not_a_member()
-  }
+fn Reader.check_takes_part(self, edit tx: Tx) {
+  if @id != @swap.host_id and not @swap.has_member(edit tx, @id) { fail not_a_member() }
+}
 
+pub fn visible_members(reader: Reader, edit tx: Tx) -> sql.Rows<Member> {
+  reader.check_takes_part(edit tx)
   reader.swap.named_members()
 }
 
@@ -196,7 +196,8 @@ fn Swap.blocks_for(self, caller_id: Int) -> sql.Writable<Block, sql.Everyone> {
   if caller_id == @host_id { @blocks() } else { @blocks().where("maker_id = {caller_id}") }
 }
 
-pub fn visible_blocks(reader: Reader) -> sql.Rows<Block> {
+pub fn visible_blocks(reader: Reader, edit tx: Tx) -> sql.Rows<Block> {
+  reader.check_takes_part(edit tx)
   reader.swap.blocks_for(reader.id).read_only()
 }
 

@@ -41,7 +41,8 @@ fn register_blocks(
 }
 
 fn list_blocks(reader: Reader, edit tx: Tx, paging: owned.Wanted<1000>) -> Page<Block> {
-  tx.page<Block>(access.visible_blocks(reader), "id", paging.page())
+  blocks = access.visible_blocks(reader, edit tx)
+  tx.page<Block>(blocks, "id", paging.page())
 }
 
 fn withdraw_block(caller: SignedIn<Text>, edit tx: Tx, swap_id: Int, block_id: Int) {

@@ -2,6 +2,7 @@
 import json { Json }
 import keys { FakeKeys }
 import tasks
+import server/access_test { Customer }
 import server/db { Schema }
 import server/scenarios {
   Reply, TestClient, anonymous, as_user, becomes_true, day, kill, start, wait,
@@ -191,7 +192,7 @@ test "only its maker and the host see or withdraw a block" {
     expect ann.withdraw(swap, first).status() == 204 and host.withdraw(swap, second).status() == 204
     expect host.blocks(swap).int_at("items.size") == 1
 
-    expect bo.remove(swap, bo).status() == 204
+    expect bo.remove(swap, bo).status() == 204 and bo.blocks(swap).status() == 403
     expect host.blocks(swap).int_at("items.size") == 0
   })
 }
@@ -343,4 +344,114 @@ test "uneven batches are dealt fairly, with the host taking part, and swaps don'
     for closed in [swap, other] { expect host.close(closed).status() == 200 }
     for closed in [swap, other] { expect_fair_envelopes(host, closed) }
   })
+}
+
+// ## Races and failures
+
+test "closes at the same time deal once" {
+  with_server(() => {
+    Gathering { swap, host, members: _ } = gather(2, [3, 2, 2, 1])
+    replies = tasks.map_index(4, _ => host.close(swap))
+    for reply in replies {
+      expect reply.status() == 200 and reply.body == replies[0].body
+    }
+
+    expect_fair_envelopes(host, swap)
+  })
+}
+
+// A deal exists whichever of these changes land first. The close starts at each point among them.
+test "a change that races a close is dealt with the rest, or refused" {
+  set_time_limit(120s)
+  closing_at = each(0..5)
+  with_server(() => {
+    Gathering { swap, host, members } = gather(3, [2, 2, 2, 2, 2])
+    block = members[1].blocks(swap).int_at("items.0.id")
+    replies = tasks.map_index(5, at => match (at + 5 - closing_at) % 5 {
+      0 => host.close(swap)
+      1 => members[0].register(swap, ["Late"])
+      2 => members[1].withdraw(swap, block)
+      3 => members[2].remove(swap, members[2])
+      else => host.set_cap(swap, 1)
+    })
+
+    expect replies[closing_at].status() == 200
+    var blocks = 10
+    for step, (status, added) in [(201, 1), (204, -1), (204, -2), (200, 0)] {
+      reply = replies[(closing_at + step + 1) % 5]
+      if reply.status() == status {
+        blocks += added
+      } else {
+        expect reply.text_at("code") == "swap_closed"
+      }
+    }
+
+    expect stored_allocations().size == blocks
+    expect_fair_envelopes(host, swap)
+  })
+}
+
+test "whatever fails during a close, all of the blocks are dealt or none" {
+  set_time_limit(5m)
+  with_server(() => {
+    Gathering { swap, host, members: _ } = gather(1, [2, 1, 1])
+    first = simulate(() => host.close(swap))
+    (was_open, dealt) = (host.sees_open(swap), stored_allocations())
+    expect dealt.size == if was_open { 0 } else { 4 }
+    if first.end is :status(200) { expect not was_open }
+
+    expect host.close(swap).status() == 200
+    if not was_open { expect stored_allocations() == dealt }
+    expect_fair_envelopes(host, swap)
+  })
+}
+
+// ## Access
+
+// The test knows a row by its id, so no two tables here use the same ones.
+fn with_distinct_ids(scene: fn()) {
+  test_db.run(
+    main,
+    database.Migrations.steps,
+    inserts: [
+      "alter sequence swap_id_seq restart 100000",
+      "alter sequence block_id_seq restart 200000",
+    ],
+    scene,
+  )
+}
+
+fn set_up_guild(name: Str) -> Customer {
+  host = add_quilter(name)
+  (open, closed) = (host.add_swap(2).int_at("id"), host.add_swap(2).int_at("id"))
+  members = [add_member(closed, "{name} one", 2), add_member(closed, "{name} two", 2)]
+  for member in members {
+    _ = (member.join(open), member.register(open, batch(name, 2)))
+  }
+
+  _ = host.set_cap(open, 3)
+  spare = members[0].register(open, ["{name}'s spare"]).int_at("blocks.0.id")
+  _ = members[0].withdraw(open, spare)
+  _ = host.close(closed)
+  _ = host.client.get("/swaps/{closed}/envelopes/{members[0].id}")
+  Customer {
+    people: [host.client] + members.map(member => member.client),
+    refused: [
+      (members[0].client, "/swaps/:swap_id/cap"),
+      (members[0].client, "/swaps/:swap_id/close"),
+      (members[0].client, "/swaps/:swap_id/envelopes/*"),
+    ],
+  }
+}
+
+// This finds each route by itself, and fails if one swap's people can see or change another's data.
+test "each route keeps swaps apart" {
+  set_time_limit(5m)
+  access_test.run(with_distinct_ids, set_up_guild, [
+    :shared_reply("GET /swaps"),
+    :shared_input("GET /swaps/:swap_id", "swap_id"),
+    :shared_input("POST /swaps/:swap_id/members", "swap_id"),
+    :grants_access("POST /swaps/:swap_id/members"),
+    :untested("/accounts/*"),  // Only staff can call these.
+  ])
 }
