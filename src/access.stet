@@ -264,13 +264,15 @@ pub fn dealt(reader: Reader) -> Dealt {
     fail error.conflict("The swap is still open.", code: "swap_open")
   }
 
+  // A block is joined by its id alone. Given its swap too, Postgres may scan all of a new swap's
+  // blocks for each allocation.
   Dealt {
     members: swap.named_members(),
     blocks: """
       select block.id, block.description, block.maker_id, account.name as maker_name,
         allocation.recipient_id
       from {swap.allocations()}
-      join {swap.blocks()} on block.id = allocation.block_id
+      join {Block.rows()} on block.id = allocation.block_id
       join {Accounts.rows()} on account.id = block.maker_id
       """,
   }

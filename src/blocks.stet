@@ -42,7 +42,10 @@ fn register_blocks(
 
 fn list_blocks(reader: Reader, edit tx: Tx, paging: owned.Wanted<1000>) -> Page<Block> {
   blocks = access.visible_blocks(reader, edit tx)
-  tx.page<Block>(blocks, "id", paging.page())
+
+  // An order by id would need an index on (swap_id, id), which Postgres then picks, for a swap that
+  // it has no statistics on yet, to count each member's blocks.
+  tx.page<Block>(blocks, "maker_id, id", paging.page())
 }
 
 fn withdraw_block(caller: SignedIn<Text>, edit tx: Tx, swap_id: Int, block_id: Int) {

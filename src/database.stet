@@ -67,8 +67,7 @@ pub Migrations is db.Schema {
           maker_id bigint not null,
           description text not null,
           unique (swap_id, maker_id, id),
-          foreign key (swap_id, maker_id) references member on delete cascade);
-        create index block_by_swap on block (swap_id, id)
+          foreign key (swap_id, maker_id) references member on delete cascade)
         """,
     ),
     db_rules.always(

@@ -88,3 +88,13 @@ test "a closed swap can't be opened, added to or dealt again" {
   at = each(0..cases.size)
   expect is_refused_by(cases[at].0, [open_swap(), [fair_deal(), close()], cases[at].1])
 }
+
+test "an account hosts at most 10,000 swaps" {
+  set_time_limit(120s)
+  most: sql.Statement =
+    "insert into swap (host_id, name, cap) select 1, 'Stars', 1 from generate_series(1, 10000)"
+  expect refusal([[most]]) is none
+  expect is_refused_by("10,000 swaps", [
+    ["insert into swap (host_id, name, cap) values (1, 'a', 1)"],
+  ])
+}

@@ -9,7 +9,11 @@ import server/verbs { Verbs }
 import ./access { DealtBlock, Member, Reader }
 
 pub fn add_routes(edit router: http.Router<Text>) {
-  router.query("GET /swaps/:swap_id/envelopes", list_envelopes)
+  // A page of the largest envelopes is about 25 MB.
+  router.with(http.Options { cpu: 2s }, group => {
+    group.query("GET /swaps/:swap_id/envelopes", list_envelopes)
+  })
+
   router.query("GET /swaps/:swap_id/envelopes/:member_id", show_envelope)
 }
 

@@ -299,7 +299,8 @@ fn expect_fair_envelopes(host: Quilter, swap: Int) {
   cap = host.client.get("/swaps/{swap}").int_at("cap")
   sent = json.decode<Listed<SentBlock>>(host.blocks(swap).body).items
   envelopes = json.decode<Listed<Packed>>(host.client.get("/swaps/{swap}/envelopes").body).items
-  expect envelopes.flat_map(envelope => envelope.blocks).sorted_by(block => block.id) == sent
+  dealt = envelopes.flat_map(envelope => envelope.blocks)
+  expect dealt.sorted_by(block => (block.maker_id, block.id)) == sent
   for envelope in envelopes {
     makers = envelope.blocks.map(block => block.maker_id)
     expect makers.size == sent.count(block => block.maker_id == envelope.member.id)
