@@ -18,3 +18,19 @@
 5. Once a swap is closed, its envelopes never change, however often it's closed again.
 6. Only the host sets the cap, closes the swap or looks in the envelopes, and nobody but me and the
    host can withdraw my blocks.
+
+## Other rules
+- A cap is at least 1.
+- A closed swap can't be opened again, and no swap can be deleted. Any change to a closed one gets
+  409 `swap_closed`, and asking for an open one's envelopes gets 409 `swap_open`.
+- The deal isn't random. It favors giving each envelope blocks from different makers, but only the
+  cap is promised.
+- A member who sent nothing gets an empty envelope.
+- Joining twice is the same as joining once.
+- A batch is registered whole or not at all. A block can't be edited, so withdraw it and register
+  another.
+- Staff have no rights in a swap, but they can issue a token for any account.
+- An account's name has 1 to 100 characters, and a swap's name or a block's description 1 to 200.
+- An account can host 10,000 swaps. A swap can have 500 members and 50,000 blocks, and 1,000 blocks
+  from each member. A request that would go past one of these gets 409, but a single batch of over
+  1,000 gets 400.
