@@ -4,6 +4,7 @@ import collections
 import concurrent.futures
 import json
 import os
+import re
 import secrets
 import subprocess
 import time
@@ -34,7 +35,7 @@ def call(token, method, path, body=None, status=200):
     except urllib.error.HTTPError as refusal:
         reply = refusal
     text = reply.read()
-    route = method + " " + "/".join(":id" if p.isdigit() else p for p in path.split("?")[0].split("/"))
+    route = method + " " + re.sub(r"\d+", ":id", path.split("?")[0])
     slowest[route] = max(slowest[route], time.monotonic() - began)
     assert reply.status == status, (method, path, reply.status, text[:300])
     return json.loads(text) if text else None
@@ -53,6 +54,10 @@ def add_quilter(name):
     return account, call(ADMIN, "POST", f"/accounts/{account}/token", status=201)["token"]
 
 
+def add_swap(host, cap):
+    return "/swaps/%d" % call(host, "POST", "/swaps", {"name": "Stars", "cap": cap}, 201)["id"]
+
+
 def wait_until_up(server):
     deadline = time.monotonic() + 60
     while True:
@@ -68,7 +73,7 @@ def run_small_swap():
     quilters = [add_quilter("early")[1] for _ in range(10)]
     host = quilters[0]
     for _ in range(10):
-        swap = "/swaps/%d" % call(host, "POST", "/swaps", {"name": "Small", "cap": 1}, 201)["id"]
+        swap = add_swap(host, 1)
         for token in quilters:
             call(token, "POST", f"{swap}/members", status=204)
             call(token, "POST", f"{swap}/blocks", {"descriptions": ["Star"] * 3}, 201)
@@ -80,7 +85,7 @@ def run_small_swap():
 
 def run_swap():
     _, host = add_quilter("host")
-    swap = "/swaps/%d" % call(host, "POST", "/swaps", {"name": "Big", "cap": LEAST_CAP - 1}, 201)["id"]
+    swap = add_swap(host, LEAST_CAP - 1)
 
     def take_part(count):
         account, token = add_quilter(LONGEST[:100])
