@@ -159,6 +159,8 @@ fn Table.place(edit self, maker: Int, edit tried: Tried) -> Bool {
     invariant identical(self, old self)
     invariant tried.has_size(members) and tried.includes(old tried) and tried.makers[maker]
     invariant @is_exhausted(old tried, tried, maker, none)
+
+    // So by the end, every envelope that the maker may give to has been tried.
     invariant every passed in 0..envelope {
       if @may_give(maker, passed) { tried.envelopes[passed] }
     }
@@ -174,6 +176,8 @@ fn Table.place(edit self, maker: Int, edit tried: Tried) -> Bool {
       }
 
       if tried.makers[other] or @shares[other][envelope] == 0 { continue }
+
+      // allow(deep-input): each level marks another maker as tried, and a swap has at most 500.
       if @place(other, edit tried) {
         add_share(edit @shares, other, envelope, -1)
         add_share(edit @shares, maker, envelope, 1)
