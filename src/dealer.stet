@@ -37,12 +37,35 @@ pub spec fn is_fair(shares: [List<Int>], sent: [Size], cap: Int) -> Bool {
     and every envelope in 0..sent.size { received(shares, envelope) == sent[envelope] }
 }
 
+// An envelope takes no more than its owner sent, and no more than the cap from each of the others.
+pub spec fn can_take(envelope: Int, makers: [Int], sent: [Size], cap: Int) -> Int {
+  offered = range_list(0, sent.size)
+    .sum(maker => if makers.has(maker) and maker != envelope { cap } else { 0 })
+  min(sent.get(envelope) else 0, offered)
+}
+
+pub spec fn sent_by(makers: [Int], sent: [Size]) -> Int {
+  range_list(0, sent.size).sum(maker => if makers.has(maker) { sent.get(maker) else 0 } else { 0 })
+}
+
+// These makers sent more between them than all of the envelopes can take from them.
+pub spec fn sent_too_much(makers: [Int], sent: [Size], cap: Int) -> Bool {
+  sent_by(makers, sent)
+    > range_list(0, sent.size).sum(envelope => can_take(envelope, makers, sent, cap))
+}
+
 // `sent` has the number of blocks that each member sent.
 pub fn deal(sent: [Size], cap: Int) -> Outcome {
   require cap >= 1
   claim if result is :dealt(shares) { is_fair(shares, sent, cap) }
   claim if result is :impossible(_) {
     every shares: Shares { not is_fair(shares, sent, cap) }
+  }
+
+  claim if result is :impossible(makers) {
+    sent_too_much(makers, sent, cap)
+      and makers.all_distinct(maker => maker)
+      and every maker in makers { 0 <= maker < sent.size }
   }
 
   claim terminates
@@ -70,11 +93,13 @@ pub fn deal(sent: [Size], cap: Int) -> Outcome {
 
       var tried = Tried.nothing(members)
       if not table.place(maker, edit tried) {
+        makers = tried.maker_list()
+        proof dead_end_is_too_much(table, tried, maker, sent, makers)
         prove every shares: Shares { not is_fair(shares, sent, cap) } by {
-          dead_end_is_final(table, tried, maker, sent, shares)
+          too_much_has_no_deal(makers, sent, cap, shares)
         }
 
-        return :impossible(tried.maker_list())
+        return :impossible(makers)
       }
     }
   }
@@ -94,8 +119,16 @@ fn Tried.nothing(members: Size) -> Tried {
 }
 
 fn Tried.maker_list(self) -> List<Int> {
+  claim every maker in 0..@makers.size { result.has(maker) == @makers[maker] }
+  claim every maker in result { 0 <= maker < @makers.size }
+  claim result.all_distinct(maker => maker)
+
   var found = List<Int>()
   for maker, is_tried in @makers {
+    invariant every earlier in found { 0 <= earlier < maker }
+    invariant every earlier in 0..maker { found.has(earlier) == @makers[earlier] }
+    invariant found.all_distinct(earlier => earlier)
+
     if is_tried { found.push(maker) }
   }
 

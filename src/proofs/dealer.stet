@@ -118,28 +118,24 @@ spec fn Table.is_exhausted(
 }
 
 // These three count only the blocks of the makers in `group`.
-spec fn cell(shares: [List<Int>], group: [Bool], maker: Int, envelope: Int) -> Int {
-  if group.get(maker) == some(true) and shares.get(maker) is some(row) {
-    row.get(envelope) else 0
-  } else {
-    0
-  }
+spec fn cell(shares: [List<Int>], group: [Int], maker: Int, envelope: Int) -> Int {
+  if group.has(maker) and shares.get(maker) is some(row) { row.get(envelope) else 0 } else { 0 }
 }
 
-spec fn from_maker(shares: [List<Int>], group: [Bool], maker: Int) -> Int {
-  if group.get(maker) == some(true) and shares.get(maker) is some(row) { row.sum() } else { 0 }
+spec fn from_maker(shares: [List<Int>], group: [Int], maker: Int) -> Int {
+  if group.has(maker) and shares.get(maker) is some(row) { row.sum() } else { 0 }
 }
 
-spec fn in_envelope(shares: [List<Int>], group: [Bool], envelope: Int) -> Int {
+spec fn in_envelope(shares: [List<Int>], group: [Int], envelope: Int) -> Int {
   range_list(0, shares.size).sum(maker => cell(shares, group, maker, envelope))
 }
 
-proof fn group_adds_up(shares: [List<Int>], group: [Bool]) {
-  require is_square(shares, group.size)
-  claim range_list(0, group.size).sum(maker => from_maker(shares, group, maker))
-    == range_list(0, group.size).sum(envelope => in_envelope(shares, group, envelope))
+proof fn group_adds_up(shares: [List<Int>], group: [Int]) {
+  require is_square(shares, shares.size)
+  claim range_list(0, shares.size).sum(maker => from_maker(shares, group, maker))
+    == range_list(0, shares.size).sum(envelope => in_envelope(shares, group, envelope))
 
-  everyone = range_list(0, group.size)
+  everyone = range_list(0, shares.size)
   sum_by_rows_or_columns(
     everyone,
     everyone,
@@ -149,15 +145,16 @@ proof fn group_adds_up(shares: [List<Int>], group: [Bool]) {
   )
 }
 
-// When a search fails, each envelope already has as many of the tried makers' blocks as any deal
-// could give it. One of those blocks is still left over, so no deal places them all.
-proof fn dead_end_is_final(table: Table, tried: Tried, stuck: Int, sent: [Size], shares: Shares) {
+// When a search fails, each envelope already has as many of the tried makers' blocks as it can
+// take, and one of those blocks is still left over.
+proof fn dead_end_is_too_much(table: Table, tried: Tried, stuck: Int, sent: [Size], group: [Int]) {
   require table.is_sound(sent.size) and tried.has_size(sent.size)
   require every member in 0..sent.size {
     table.capacity(member) == sent[member] and table.shares[member].sum() <= sent[member]
   }
 
   require 0 <= stuck < sent.size and tried.makers[stuck] and table.shares[stuck].sum() < sent[stuck]
+  require every maker in 0..sent.size { group.has(maker) == tried.makers[maker] }
   require every maker in 0..sent.size {
     if tried.makers[maker] { table.has_tried_envelopes(maker, tried) }
   }
@@ -166,33 +163,52 @@ proof fn dead_end_is_final(table: Table, tried: Tried, stuck: Int, sent: [Size],
     if tried.envelopes[envelope] { table.has_tried_makers(envelope, tried) }
   }
 
-  claim not is_fair(shares, sent, table.cap)
+  claim sent_too_much(group, sent, table.cap)
 
-  if is_fair(shares, sent, table.cap) {
+  everyone = range_list(0, sent.size)
+  prove every envelope in 0..sent.size {
+    can_take(envelope, group, sent, table.cap) <= in_envelope(table.shares, group, envelope)
+  } by {
+    if tried.envelopes[envelope] {
+      // The envelope is full, and has only the group's blocks in it.
+      prove in_envelope(table.shares, group, envelope) == received(table.shares, envelope)
+    } else {
+      // Each of the group is already at the cap for this envelope, or is its owner.
+      sum_le(
+        everyone,
+        maker => if group.has(maker) and maker != envelope { table.cap } else { 0 },
+        maker => cell(table.shares, group, maker, envelope),
+      )
+    }
+  }
+
+  group_adds_up(table.shares, group)
+  prove everyone.sum(envelope => can_take(envelope, group, sent, table.cap))
+    <= everyone.sum(envelope => in_envelope(table.shares, group, envelope))
+  prove everyone.sum(maker => from_maker(table.shares, group, maker)) < sent_by(group, sent)
+}
+
+// A fair deal would place all of the group's blocks, with no more in an envelope than it can take.
+pub proof fn too_much_has_no_deal(group: [Int], sent: [Size], cap: Int, shares: [List<Int>]) {
+  require sent_too_much(group, sent, cap)
+  claim not is_fair(shares, sent, cap)
+
+  if is_fair(shares, sent, cap) {
     everyone = range_list(0, sent.size)
-    group = tried.makers
     prove every envelope in 0..sent.size {
-      in_envelope(shares, group, envelope) <= in_envelope(table.shares, group, envelope)
+      in_envelope(shares, group, envelope) <= can_take(envelope, group, sent, cap)
     } by {
-      if tried.envelopes[envelope] {
-        // The envelope is full, and has only the group's blocks in it.
-        prove in_envelope(table.shares, group, envelope) == received(table.shares, envelope)
-        prove in_envelope(shares, group, envelope) <= received(shares, envelope)
-      } else {
-        // Each of the group is already at the cap for this envelope, or is its owner.
-        sum_le(
-          everyone,
-          maker => cell(shares, group, maker, envelope),
-          maker => cell(table.shares, group, maker, envelope),
-        )
-      }
+      prove in_envelope(shares, group, envelope) <= received(shares, envelope)
+      sum_le(
+        everyone,
+        maker => cell(shares, group, maker, envelope),
+        maker => if group.has(maker) and maker != envelope { cap } else { 0 },
+      )
     }
 
     group_adds_up(shares, group)
-    group_adds_up(table.shares, group)
     prove everyone.sum(envelope => in_envelope(shares, group, envelope))
-      <= everyone.sum(envelope => in_envelope(table.shares, group, envelope))
-    prove everyone.sum(maker => from_maker(table.shares, group, maker))
-      < everyone.sum(maker => from_maker(shares, group, maker))
+      <= everyone.sum(envelope => can_take(envelope, group, sent, cap))
+    prove everyone.sum(maker => from_maker(shares, group, maker)) == sent_by(group, sent)
   }
 }
