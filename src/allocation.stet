@@ -1,4 +1,7 @@
 // Turns the dealer's numbers into real blocks and people.
+
+part proofs/allocation
+
 import sql { Row }
 import ./dealer
 
@@ -11,8 +14,60 @@ pub type Outcome =
   | dealt(List<Allocation>)
   | impossible(List<Int>)  // The ids of makers whose blocks can't all be placed.
 
+// ## The rules
+
+pub spec fn is_maker(batches: [Batch], id: Int) -> Bool {
+  any batch in batches { batch.maker_id == id }
+}
+
+pub spec fn blocks_of(allocations: [Allocation], maker_id: Int) -> [Int] {
+  allocations.filter(dealt => dealt.maker_id == maker_id).map(dealt => dealt.block_id)
+}
+
+pub spec fn received(allocations: [Allocation], recipient_id: Int) -> Int {
+  allocations.count(dealt => dealt.recipient_id == recipient_id)
+}
+
+pub spec fn given(allocations: [Allocation], maker_id: Int, recipient_id: Int) -> Int {
+  allocations.count(dealt => dealt.maker_id == maker_id and dealt.recipient_id == recipient_id)
+}
+
+// Every block is dealt, under its own maker's name. Everyone gets back as many as they sent, none
+// of their own, and no more than the cap from one maker.
+pub spec fn is_fair(allocations: [Allocation], batches: [Batch], cap: Int) -> Bool {
+  every dealt in allocations {
+    is_maker(batches, dealt.maker_id)
+      and is_maker(batches, dealt.recipient_id)
+      and dealt.recipient_id != dealt.maker_id
+  }
+    and every batch in batches {
+      is_permutation(blocks_of(allocations, batch.maker_id), batch.block_ids)
+        and received(allocations, batch.maker_id) == batch.block_ids.size
+    }
+    and every maker in batches {
+      every owner in batches { given(allocations, maker.maker_id, owner.maker_id) <= cap }
+    }
+}
+
+// ## Dealing
+
 pub fn allocate(swap_id: Int, batches: [Batch], cap: Int) -> Outcome {
   require cap >= 1
+  require every at in 0..batches.size {
+    every earlier in 0..at { batches[earlier].maker_id != batches[at].maker_id }
+  }
+
+  claim if result is :dealt(allocations) {
+    is_fair(allocations, batches, cap) and every dealt in allocations { dealt.swap_id == swap_id }
+  }
+
+  // No block is lost, made up or dealt twice.
+  claim if result is :dealt(allocations) {
+    allocations.map(dealt => dealt.block_id) == batches.flat_map(batch => batch.block_ids)
+  }
+
+  claim terminates
+  claim never panics except ["deep recursion"]
 
   match dealer.deal(batches.map(batch => Size(batch.block_ids.size)), cap) {
     :dealt(shares) => :dealt(hand_out(swap_id, batches, shares))
@@ -21,17 +76,48 @@ pub fn allocate(swap_id: Int, batches: [Batch], cap: Int) -> Outcome {
 }
 
 fn hand_out(swap_id: Int, batches: [Batch], shares: dealer.Shares) -> List<Allocation> {
+  proved require batches.all_distinct(batch => batch.maker_id) and shares.size == batches.size
+  proved require every maker, batch in batches { divides(shares[maker], batch, batches) }
+  claim has_batches(result, swap_id, batches, batches)
+  claim has_shares(result, shares, batches)
+
   var allocations = List<Allocation>()
   for maker, batch in batches {
-    var handed_out = 0
-    for envelope, share in shares[maker] {
-      recipient_id = batches[envelope].maker_id
-      for block_id in batch.block_ids[handed_out..handed_out + share] {
-        allocations.push(Allocation { swap_id, block_id, maker_id: batch.maker_id, recipient_id })
-      }
+    invariant has_batches(allocations, swap_id, batches[..maker], batches)
+    invariant has_shares(allocations, shares[..maker], batches)
 
-      handed_out += share
+    added = hand_out_batch(swap_id, batch, batches, shares[maker])
+    proof one_more_row(allocations, added, shares, batches, maker)
+    allocations.append(added)
+  }
+
+  allocations
+}
+
+// `shares` has the number of the batch's blocks that go to each of `owners`.
+fn hand_out_batch(swap_id: Int, batch: Batch, owners: [Batch], shares: [Int]) -> List<Allocation> {
+  proved require owners.all_distinct(owner => owner.maker_id) and divides(shares, batch, owners)
+  claim result.map(dealt => dealt.block_id) == batch.block_ids
+  claim are_from(result, swap_id, batch.maker_id, owners)
+  claim every at, owner in owners { received(result, owner.maker_id) == shares[at] }
+
+  var allocations = List<Allocation>()
+  for envelope, share in shares {
+    invariant allocations.size == shares[..envelope].sum() <= batch.block_ids.size
+    invariant allocations.map(dealt => dealt.block_id) == batch.block_ids[..allocations.size]
+    invariant are_from(allocations, swap_id, batch.maker_id, owners)
+    invariant every at, owner in owners {
+      received(allocations, owner.maker_id) == if at < envelope { shares[at] } else { 0 }
     }
+
+    (maker_id, recipient_id) = (batch.maker_id, owners[envelope].maker_id)
+    block_ids = batch.block_ids[allocations.size..allocations.size + share]
+    allocations.append(block_ids.map(block_id => Allocation {
+      swap_id,
+      block_id,
+      maker_id,
+      recipient_id,
+    }))
   }
 
   allocations

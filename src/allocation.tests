@@ -33,3 +33,10 @@ test "each block is dealt once, and each envelope keeps the rules" (counts: List
     expect makers.all(maker => makers.count(other => other == maker) <= cap)
   }
 }
+
+test "a member who sent nothing is given nothing" {
+  expect allocate(7, batches_of([0, 1, 0, 1]), 1) == :dealt([
+    Allocation { swap_id: 7, block_id: 5010, maker_id: 999, recipient_id: 997 },
+    Allocation { swap_id: 7, block_id: 5030, maker_id: 997, recipient_id: 999 },
+  ])
+}
