@@ -49,6 +49,21 @@ pub spec fn is_fair(allocations: [Allocation], batches: [Batch], cap: Int) -> Bo
     }
 }
 
+// An envelope takes no more than its owner sent, and no more than the cap from each of the others.
+pub spec fn can_take(owner: Batch, maker_ids: [Int], batches: [Batch], cap: Int) -> Int {
+  offered = batches.sum(batch => {
+    if maker_ids.has(batch.maker_id) and batch.maker_id != owner.maker_id { cap } else { 0 }
+  })
+
+  min(owner.block_ids.size, offered)
+}
+
+// These makers sent more between them than all of the envelopes can take from them.
+pub spec fn sent_too_much(maker_ids: [Int], batches: [Batch], cap: Int) -> Bool {
+  batches.sum(batch => if maker_ids.has(batch.maker_id) { batch.block_ids.size } else { 0 })
+    > batches.sum(owner => can_take(owner, maker_ids, batches, cap))
+}
+
 // ## Dealing
 
 pub fn allocate(swap_id: Int, batches: [Batch], cap: Int) -> Outcome {
@@ -66,12 +81,32 @@ pub fn allocate(swap_id: Int, batches: [Batch], cap: Int) -> Outcome {
     allocations.map(dealt => dealt.block_id) == batches.flat_map(batch => batch.block_ids)
   }
 
+  claim if result is :impossible(_) {
+    every allocations: List<Allocation> { not is_fair(allocations, batches, cap) }
+  }
+
+  claim if result is :impossible(maker_ids) {
+    sent_too_much(maker_ids, batches, cap)
+      and maker_ids.all_distinct(id => id)
+      and every id in maker_ids { is_maker(batches, id) }
+  }
+
   claim terminates
   claim never panics except ["deep recursion"]
 
-  match dealer.deal(batches.map(batch => Size(batch.block_ids.size)), cap) {
+  sent = batches.map(batch => Size(batch.block_ids.size))
+  match dealer.deal(sent, cap) {
     :dealt(shares) => :dealt(hand_out(swap_id, batches, shares))
-    :impossible(makers) => :impossible(makers.map(maker => batches[maker].maker_id))
+    :impossible(makers) => {
+      prove every allocations: List<Allocation> { not is_fair(allocations, batches, cap) } by {
+        fair_deal_has_fair_shares(allocations, batches, sent, cap)
+        dealer.too_much_has_no_deal(makers, sent, cap, shares_of(allocations, batches))
+      }
+
+      maker_ids = makers.map(maker => batches[maker].maker_id)
+      proof ids_sent_too_much(makers, maker_ids, batches, sent, cap)
+      :impossible(maker_ids)
+    }
   }
 }
 

@@ -9,6 +9,7 @@ fn batches_of(counts: [Few]) -> List<Batch> {
 }
 
 expect allocate(7, batches_of([1, 3, 1]), 9) == :impossible([999])
+expect allocate(7, batches_of([1, 3, 1, 3]), 1) == :impossible([999, 997])
 
 expect allocate(7, batches_of([1, 1]), 1) == :dealt([
   Allocation { swap_id: 7, block_id: 5000, maker_id: 1000, recipient_id: 999 },

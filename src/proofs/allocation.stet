@@ -76,3 +76,107 @@ proof fn one_more_row(
     prove given(added, batches[done].maker_id, owner.maker_id) == 0
   }
 }
+
+// ## Refusals
+
+spec fn are_sizes_of(sent: [Size], batches: [Batch]) -> Bool {
+  sent.size == batches.size and every at, batch in batches { sent[at] == batch.block_ids.size }
+}
+
+// Any allocations, counted up as the dealer would have them.
+spec fn shares_of(allocations: [Allocation], batches: [Batch]) -> [List<Int>] {
+  batches.map(maker => batches.map(owner => given(allocations, maker.maker_id, owner.maker_id)))
+}
+
+proof fn has_one_batch(batches: [Batch], id: Int) {
+  require batches.all_distinct(batch => batch.maker_id)
+  claim batches.sum(batch => Int(batch.maker_id == id)) == Int(is_maker(batches, id))
+}
+
+// Each allocation is counted once in its maker's row, and once in its recipient's column.
+proof fn shares_add_up(allocations: [Allocation], batches: [Batch], id: Int) {
+  require batches.all_distinct(batch => batch.maker_id)
+  require every dealt in allocations {
+    is_maker(batches, dealt.maker_id) and is_maker(batches, dealt.recipient_id)
+  }
+
+  claim batches.sum(owner => given(allocations, id, owner.maker_id))
+    == blocks_of(allocations, id).size
+  claim batches.sum(maker => given(allocations, maker.maker_id, id)) == received(allocations, id)
+
+  prove every dealt in allocations {
+    batches.sum(owner => Int(dealt.maker_id == id and dealt.recipient_id == owner.maker_id))
+      == Int(dealt.maker_id == id)
+  } by {
+    has_one_batch(batches, dealt.recipient_id)
+  }
+
+  sum_by_rows_or_columns(
+    allocations,
+    batches,
+    (dealt, owner) => Int(dealt.maker_id == id and dealt.recipient_id == owner.maker_id),
+    dealt => Int(dealt.maker_id == id),
+    owner => given(allocations, id, owner.maker_id),
+  )
+  prove every dealt in allocations {
+    batches.sum(maker => Int(dealt.maker_id == maker.maker_id and dealt.recipient_id == id))
+      == Int(dealt.recipient_id == id)
+  } by {
+    has_one_batch(batches, dealt.maker_id)
+  }
+
+  sum_by_rows_or_columns(
+    allocations,
+    batches,
+    (dealt, maker) => Int(dealt.maker_id == maker.maker_id and dealt.recipient_id == id),
+    dealt => Int(dealt.recipient_id == id),
+    maker => given(allocations, maker.maker_id, id),
+  )
+}
+
+proof fn fair_deal_has_fair_shares(
+  allocations: [Allocation],
+  batches: [Batch],
+  sent: [Size],
+  cap: Int,
+) {
+  require batches.all_distinct(batch => batch.maker_id) and are_sizes_of(sent, batches)
+  claim if is_fair(allocations, batches, cap) {
+    dealer.is_fair(shares_of(allocations, batches), sent, cap)
+  }
+
+  if is_fair(allocations, batches, cap) {
+    shares = shares_of(allocations, batches)
+    prove dealer.keeps_limits(shares, sent.size, cap)
+    prove every at in 0..sent.size {
+      shares[at].sum() == sent[at] and dealer.received(shares, at) == sent[at]
+    } by {
+      shares_add_up(allocations, batches, batches[at].maker_id)
+    }
+  }
+}
+
+proof fn ids_sent_too_much(
+  makers: [Int],
+  maker_ids: [Int],
+  batches: [Batch],
+  sent: [Size],
+  cap: Int,
+) {
+  require batches.all_distinct(batch => batch.maker_id) and are_sizes_of(sent, batches)
+  require maker_ids.size == makers.size
+  require every at, maker in makers {
+    0 <= maker < batches.size and maker_ids[at] == batches[maker].maker_id
+  }
+
+  require dealer.sent_too_much(makers, sent, cap)
+  claim sent_too_much(maker_ids, batches, cap)
+
+  prove every at, batch in batches { maker_ids.has(batch.maker_id) == makers.has(at) }
+  prove every at, owner in batches {
+    can_take(owner, maker_ids, batches, cap) == dealer.can_take(at, makers, sent, cap)
+  }
+
+  prove batches.sum(batch => if maker_ids.has(batch.maker_id) { batch.block_ids.size } else { 0 })
+    == dealer.sent_by(makers, sent)
+}
