@@ -130,5 +130,19 @@ pub Migrations is db.Schema {
     db_rules.on_update("block_is_never_edited", "block", "false"),
     db_rules.on_update("allocation_is_never_edited", "allocation", "false"),
     db_rules.on_delete("allocation_is_never_deleted", "allocation", "false"),
+
+    // Each member has an envelope, even one who sent nothing.
+    db_rules.on_insert(
+      "member_joins_open_swap",
+      "member",
+      "exists (select 1 from swap where id = new.swap_id and closed_at is null)",
+    ),
+    db_rules.on_delete(
+      "member_leaves_open_swap",
+      "member",
+      "exists (select 1 from swap where id = old.swap_id and closed_at is null)",
+    ),
+    db_rules.on_update("member_is_never_edited", "member", "false"),
+    db_rules.on_delete("swap_is_never_deleted", "swap", "false"),
   ]
 }

@@ -1,6 +1,7 @@
 // These write straight to the tables, as a route with a bug or another program might.
 import fake_net
 import sql
+import tasks
 import server/test_db
 
 with fake_net.Network = test_db.network(),
@@ -8,11 +9,12 @@ with fake_net.Network = test_db.network(),
   test_db.TestDb = test_db.new(Migrations.steps)
 
 // Members 2, 3 and 4 each send two blocks to a swap with a cap of 1. Block 21 is member 2's first.
+// Members 5 and 6 send nothing, and account 7 hasn't joined.
 fn open_swap() -> List<sql.Statement> {
   [
-    "insert into account (id, name, role) select id, 'n', 'quilter' from generate_series(2, 4) id",
+    "insert into account (id, name, role) select id, 'n', 'quilter' from generate_series(2, 7) id",
     "insert into swap (id, host_id, name, cap) values (1, 1, 'Stars', 1)",
-    "insert into member select 1, id from generate_series(2, 4) id",
+    "insert into member select 1, id from generate_series(2, 6) id",
     "insert into block select id, 1, id / 10, 'Star' from unnest(array[21, 22, 31, 32, 41, 42]) id",
   ]
 }
@@ -78,8 +80,6 @@ test "a closed swap can't be opened, added to or dealt again" {
     (
       "block_joins_open_swap",
       [
-        "insert into account (id, name, role) values (5, 'n', 'quilter'), (6, 'n', 'quilter')",
-        "insert into member values (1, 5), (1, 6)",
         "insert into block values (51, 1, 5, 'Late'), (61, 1, 6, 'Late')",
         "insert into allocation values (51, 1, 5, 6), (61, 1, 6, 5)",
       ],
@@ -87,6 +87,77 @@ test "a closed swap can't be opened, added to or dealt again" {
   ]
   at = each(0..cases.size)
   expect is_refused_by(cases[at].0, [open_swap(), [fair_deal(), close()], cases[at].1])
+}
+
+// A member who sent nothing still has an envelope, and no block or allocation refers to them.
+test "a closed swap keeps its members" {
+  cases: List<(Text, sql.Statement)> = [
+    ("member_joins_open_swap", "insert into member values (1, 7)"),
+    ("member_leaves_open_swap", "delete from member where account_id = 5"),
+    ("member_is_never_edited", "update member set account_id = 7 where account_id = 5"),
+  ]
+  at = each(0..cases.size)
+  expect is_refused_by(cases[at].0, [open_swap(), [fair_deal(), close()], [cases[at].1]])
+}
+
+test "an open swap's members come and go, even if another swap is closed" {
+  expect refusal([
+    open_swap(),
+    [fair_deal(), close()],
+    ["insert into swap (id, host_id, name, cap) values (2, 1, 'Baskets', 1)"],
+    ["insert into member values (2, 5), (2, 7)", "insert into block values (71, 2, 7, 'Basket')"],
+    ["delete from member where swap_id = 2"],
+  ]) is none
+}
+
+test "a closed swap can't be deleted, or replaced by an open one" {
+  statement: sql.Statement = """
+    with gone as (delete from swap returning *)
+    insert into swap (id, host_id, name, cap) select id, host_id, name, cap from gone
+    """
+  expect is_refused_by("swap_is_never_deleted", [
+    ["insert into swap (id, host_id, name, cap) values (1, 1, 'Stars', 1)"],
+    [close()],
+    [statement],
+  ])
+}
+
+fn wait_until(edit tx: db.Tx, question: sql.Statement<Bool>) {
+  while tx.one<Bool>(question) != some(true) {}
+}
+
+// Another program needn't take the swap's lock, so the swap can close in the middle of its change.
+test "a change that began before the close can't be committed after it" {
+  cases: List<(Text, sql.Statement)> = [
+    ("member_joins_open_swap", "insert into member values (1, 7)"),
+    ("member_leaves_open_swap", "delete from member where account_id = 5"),
+    ("dealt_exactly_when_closed", "insert into block values (51, 1, 5, 'Late')"),
+  ]
+  at = each(0..cases.size)
+  expect refusal([open_swap()]) is none
+  refusals = test_db.connect(db.all_read_committed(), connection => {
+    with db.Pool = db.new_pool(), db.Db = connection {
+      tasks.map([true, false], is_late => {
+        db.transaction(tx => {
+          if is_late {
+            // A sequence is the signal, since it's seen before the commit.
+            tx.execute(cases[at].1)
+            _ = tx.one<Int>("select nextval('swap_id_seq')")
+            wait_until(edit tx, "select closed_at is not null from swap")
+          } else {
+            wait_until(edit tx, "select is_called from swap_id_seq")
+            for statement in [fair_deal(), close()] { tx.execute(statement) }
+          }
+        }) catch e {
+          return some("{e.detail()}")
+        }
+
+        none
+      })
+    }
+  })
+
+  expect refusals is [some(why), none] and why.contains(cases[at].0)
 }
 
 test "an account hosts at most 10,000 swaps" {
