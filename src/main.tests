@@ -1,6 +1,7 @@
 // These tests run the real server beside an empty database, on a simulated network and clock.
 import json { Json }
 import keys { FakeKeys }
+import sim
 import tasks
 import server/access_test { Customer }
 import server/db { Schema }
@@ -392,11 +393,10 @@ test "a change that races a close is dealt with the rest, or refused" {
   })
 }
 
-test "whatever fails during a close, all of the blocks are dealt or none" {
-  set_time_limit(5m)
+fn expect_all_or_nothing(close: fn(Quilter, Int) -> Reply) {
   with_server(() => {
     Gathering { swap, host, members: _ } = gather(1, [2, 1, 1])
-    first = simulate(() => host.close(swap))
+    first = close(host, swap)
     (was_open, dealt) = (host.sees_open(swap), stored_allocations())
     expect dealt.size == if was_open { 0 } else { 4 }
     if first.end is :status(200) { expect not was_open }
@@ -405,6 +405,19 @@ test "whatever fails during a close, all of the blocks are dealt or none" {
     if not was_open { expect stored_allocations() == dealt }
     expect_fair_envelopes(host, swap)
   })
+}
+
+// A test is only given about 100 faults, so these two share a close's between them.
+const losses: List<sim.FaultKind> = [:lost_request, :lost_reply]
+
+test "if a message is lost during a close, all of the blocks are dealt or none" {
+  set_time_limit(5m)
+  expect_all_or_nothing((host, swap) => simulate(only: losses, () => host.close(swap)))
+}
+
+test "whatever else fails during a close, all of the blocks are dealt or none" {
+  set_time_limit(5m)
+  expect_all_or_nothing((host, swap) => simulate(except: losses, () => host.close(swap)))
 }
 
 // ## Access
