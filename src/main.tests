@@ -440,7 +440,7 @@ fn set_up_guild(name: Str) -> Customer {
   (open, closed) = (host.add_swap(2).int_at("id"), host.add_swap(2).int_at("id"))
   members = [add_member(closed, "{name} one", 2), add_member(closed, "{name} two", 2)]
   for member in members {
-    _ = (member.join(open), member.register(open, batch(name, 2)))
+    _ = (member.join(open), member.register(open, batch("{name} {member.id}", 2)))
   }
 
   _ = host.set_cap(open, 3)
@@ -448,12 +448,27 @@ fn set_up_guild(name: Str) -> Customer {
   _ = members[0].withdraw(open, spare)
   _ = host.close(closed)
   _ = host.client.get("/swaps/{closed}/envelopes/{members[0].id}")
+  (one, two) = (members[0], members[1])
   Customer {
-    people: [host.client] + members.map(member => member.client),
+    people: [host.client, one.client, two.client],
+    staff: [admin()],
+    staff_only: ["/accounts/*"],
     refused: [
-      (members[0].client, "/swaps/:swap_id/cap"),
-      (members[0].client, "/swaps/:swap_id/close"),
-      (members[0].client, "/swaps/:swap_id/envelopes/*"),
+      (one.client, "/swaps/:swap_id/cap"),
+      (one.client, "/swaps/:swap_id/close"),
+      (one.client, "/swaps/:swap_id/envelopes/*"),
+    ],
+    never_changes: [
+      ([one.client, admin()], "select * from swap where host_id = {host.id}"),
+      ([one.client, admin()], "select * from block where maker_id = {two.id}"),
+      ([one.client, admin()], "select * from member where account_id = {two.id}"),
+      ([host.client, one.client, admin()], "select * from swap where id = {closed}"),
+      ([host.client, one.client, admin()], "select * from member where swap_id = {closed}"),
+      ([host.client, one.client, admin()], "select * from block where swap_id = {closed}"),
+      ([host.client, one.client, admin()], "select * from allocation where swap_id = {closed}"),
+    ],
+    never_sees: [
+      ([one.client, admin()], "select description from block where maker_id = {two.id}"),
     ],
   }
 }
@@ -461,11 +476,15 @@ fn set_up_guild(name: Str) -> Customer {
 // This finds each route by itself, and fails if one swap's people can see or change another's data.
 test "each route keeps swaps apart" {
   set_time_limit(5m)
-  access_test.run(with_distinct_ids, set_up_guild, [
-    :shared_reply("GET /swaps"),
-    :shared_input("GET /swaps/:swap_id", "swap_id"),
-    :shared_input("POST /swaps/:swap_id/members", "swap_id"),
-    :grants_access("POST /swaps/:swap_id/members"),
-    :untested("/accounts/*"),  // Only staff can call these.
-  ])
+  access_test.run(
+    with_distinct_ids,
+    set_up_guild,
+    [
+      :shared_reply("GET /swaps"),
+      :shared_input("GET /swaps/:swap_id", "swap_id"),
+      :shared_input("POST /swaps/:swap_id/members", "swap_id"),
+      :grants_access("POST /swaps/:swap_id/members"),
+    ],
+    read_rows: test_db.rows,
+  )
 }
