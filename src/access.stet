@@ -118,6 +118,8 @@ fn Swap.check_host(self, caller_id: Int) {
 }
 
 pub fn editable_swap(writer: Writer) -> sql.Writable<Swap, sql.Everyone> {
+  claim succeeds == (writer.id == writer.swap.host_id and writer.swap.closed_at is none)
+
   writer.swap.check_host(writer.id)
   writer.swap.check_open()
   Swap.rows().where("id = {writer.swap.id}")
@@ -162,12 +164,18 @@ pub fn visible_members(reader: Reader, edit tx: Tx) -> sql.Rows<Member> {
 }
 
 pub fn own_membership(writer: Writer) -> sql.Writable<Members, sql.Everyone> {
+  claim succeeds == (writer.swap.closed_at is none)
+
   writer.swap.check_open()
   writer.swap.members().restrict_to("account_id = {writer.id}")
 }
 
 // A member may leave, and the host may remove anyone. Their blocks go with them.
 pub fn member_removal(writer: Writer, member_id: Int) -> sql.Statement {
+  claim succeeds
+    == ((writer.id == member_id or writer.id == writer.swap.host_id)
+      and writer.swap.closed_at is none)
+
   if member_id != writer.id { writer.swap.check_host(writer.id) }
   writer.swap.check_open()
   "delete from {writer.swap.members()} where account_id = {member_id}"
@@ -202,12 +210,16 @@ pub fn visible_blocks(reader: Reader, edit tx: Tx) -> sql.Rows<Block> {
 }
 
 pub fn own_blocks(writer: Writer, edit tx: Tx) -> sql.Writable<Block, sql.Everyone> {
+  claim if succeeds { writer.swap.closed_at is none }
+
   writer.swap.check_open()
   if not writer.swap.has_member(edit tx, writer.id) { fail not_a_member() }
   writer.swap.blocks().restrict_to("maker_id = {writer.id}")
 }
 
 pub fn block_withdrawal(writer: Writer, block_id: Int) -> sql.Statement {
+  claim succeeds == (writer.swap.closed_at is none)
+
   writer.swap.check_open()
   "delete from {writer.swap.blocks_for(writer.id)} where id = {block_id}"
 }
@@ -226,6 +238,9 @@ pub check Closer { pub readonly swap: Swap }
 
 // Returns none if the swap is already closed.
 pub fn closer(writer: Writer) -> Closer? {
+  claim succeeds == (writer.id == writer.swap.host_id)
+  claim if succeeds { (result is none) == (writer.swap.closed_at is not none) }
+
   writer.swap.check_host(writer.id)
   if writer.swap.is_closed() { none } else { Closer { swap: writer.swap } }
 }
@@ -258,6 +273,8 @@ pub data DealtBlock is Json, Row {
 pub data Dealt { members: sql.Rows<Member>, blocks: sql.Rows<DealtBlock> }
 
 pub fn dealt(reader: Reader) -> Dealt {
+  claim succeeds == (reader.id == reader.swap.host_id and reader.swap.closed_at is not none)
+
   swap = reader.swap
   swap.check_host(reader.id)
   if not swap.is_closed() {

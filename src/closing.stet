@@ -14,17 +14,30 @@ pub fn add_routes(edit router: http.Router<Text>) {
   })
 }
 
-data NoDeal is Json { error: Literal, code: Literal, maker_ids: List<Int> }
-
 fn close_swap(caller: SignedIn<Text>, edit tx: Tx, swap_id: Int) -> http.Response {
+  // A deal that's found is saved, and a refusal names the makers that `allocate` did.
+  claim after allocation.allocate(_, _, _) returned :dealt(_) { access.Closer.close called }
+  claim if succeeds { access.Closer.close never failed }
+  claim before no_deal(named) {
+    any allocation.allocate(_, _, _) returned outcome {
+      outcome is :impossible(maker_ids) and maker_ids == named
+    }
+  }
+
   writer = access.lock_swap(caller, edit tx, swap_id)
   closer = access.closer(writer) else return http.json(200, json.encode(writer.swap))
   match allocation.allocate(swap_id, closer.batches(edit tx), closer.swap.cap) {
     :dealt(allocations) => http.json(200, json.encode(closer.close(edit tx, allocations)))
-    :impossible(maker_ids) => http.json(409, json.encode(NoDeal {
-      error: "No deal exists: these makers sent more blocks than the envelopes can take from them.",
-      code: "no_deal",
-      maker_ids,
-    }))
+    :impossible(maker_ids) => no_deal(maker_ids)
   }
+}
+
+data NoDeal is Json { error: Literal, code: Literal, maker_ids: List<Int> }
+
+fn no_deal(maker_ids: [Int]) -> http.Response {
+  http.json(409, json.encode(NoDeal {
+    error: "No deal exists: these makers sent more blocks than the envelopes can take from them.",
+    code: "no_deal",
+    maker_ids,
+  }))
 }

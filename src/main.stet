@@ -10,12 +10,32 @@ import server/db { Db, Tx }
 import server/http
 import ./access { Role }
 import ./accounts
+import ./allocation
 import ./blocks
 import ./closing
 import ./database
 import ./envelopes
 import ./members
 import ./swaps
+
+// Whichever route closes a swap, it first locks it, and finds it open and the caller its host. In
+// the same transaction it reads the swap's blocks, and saves just what `allocate` makes of them.
+claim before access.Closer.close(closer, _, saved) inside db.change {
+  any access.lock_swap(_, _, swap_id) returned writer {
+    identical(writer.swap, closer.swap)
+      and writer.id == writer.swap.host_id
+      and writer.swap.closed_at is none
+      and any access.Closer.batches(reader, _) returned batches {
+        identical(reader, closer) and any allocation.allocate(id, given, cap) returned outcome {
+          id == swap_id
+            and given == batches
+            and cap == closer.swap.cap
+            and outcome is :dealt(allocations)
+            and allocations == saved
+        }
+      }
+  }
+}
 
 fn add_routes(edit router: http.Router<Text>) {
   accounts.add_routes(edit router)
