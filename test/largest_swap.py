@@ -19,6 +19,14 @@ LONGEST = "\U0001f9f5" * 200
 # other's, where there are 36 * 35 shares.
 LEAST_CAP = 18
 
+# Seconds for one page, which takes 0.01 to 0.2. With a plan that scans the swap's blocks again for
+# each row, the members took 6, and the envelopes timed out at 30.
+READ_LIMITS = {
+    "GET /swaps/:id/members": 2,
+    "GET /swaps/:id/blocks": 2,
+    "GET /swaps/:id/envelopes": 10,
+}
+
 slowest = collections.defaultdict(float)
 
 
@@ -49,6 +57,11 @@ def every_item(token, path):
         yield from page["items"]
 
 
+def psql(statement):
+    command = ["psql", os.environ["DATABASE_URL"], "-qAtc", statement]
+    return subprocess.check_output(command, text=True).strip()
+
+
 def add_quilter(name):
     account = call(ADMIN, "POST", "/accounts", {"name": name, "role": "quilter"}, 201)["id"]
     return account, call(ADMIN, "POST", f"/accounts/{account}/token", status=201)["token"]
@@ -70,6 +83,10 @@ def wait_until_up(server):
 
 def run_small_swap():
     """Leaves Postgres with statistics, and cached plans, that know nothing of the large swap."""
+    # Otherwise Postgres may refresh them partway through a run, which would hide a bad plan.
+    for table in ["account", "swap", "member", "block", "allocation"]:
+        psql(f"alter table {table} set (autovacuum_enabled = false)")
+
     quilters = [add_quilter("early")[1] for _ in range(10)]
     host = quilters[0]
     for _ in range(10):
@@ -80,7 +97,7 @@ def run_small_swap():
         call(host, "POST", f"{swap}/close")
         call(host, "GET", f"{swap}/envelopes")
         if swap.endswith("/1"):
-            subprocess.run(["psql", os.environ["DATABASE_URL"], "-qc", "analyze"], check=True)
+            psql("analyze")
 
 
 def run_swap():
@@ -124,6 +141,10 @@ try:
     wait_until_up(server)
     run_small_swap()
     run_swap()
+    counted = psql("select reltuples from pg_class where oid = 'block'::regclass")
+    assert counted == "30", f"the statistics weren't stale, since they count {counted} blocks"
+    for route, limit in READ_LIMITS.items():
+        assert 0 < slowest[route] < limit, (route, slowest[route])
 finally:
     server.terminate()
     server.wait()
