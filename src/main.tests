@@ -348,6 +348,136 @@ test "uneven batches are dealt fairly, with the host taking part, and swaps don'
   })
 }
 
+// ## A plain model
+
+// These are positions in the list of people, and the first is the host.
+type Person = Int where 0 <= it <= 3
+type Few = Int where 1 <= it <= 3
+
+type Action =
+  | join(Person)
+  | remove(Person, Person)
+  | register(Person, Few)
+  | withdraw(Person, Person)  // The oldest of the second one's blocks.
+  | set_cap(Person, Few)
+  | close(Person)
+
+type Actions = List<Action> where it.size <= 12
+
+data ModelBlock { id: Int, maker: Int }
+data Model { cap: Int, members: Set<Int>, blocks: List<ModelBlock>, is_closed: Bool = false }
+
+// Tries every envelope for each block in turn. `dealt` has the recipients of the first blocks.
+fn Model.has_deal(self, dealt: [Int]) -> Bool {
+  if dealt.size == @blocks.size { return true }
+  maker = @blocks[dealt.size].maker
+  for owner in @members {
+    var held = 0, from_maker = 0
+    for at, recipient in dealt {
+      if recipient == owner { held += 1 }
+      if recipient == owner and @blocks[at].maker == maker { from_maker += 1 }
+    }
+
+    // One maker's blocks go to owners in rising order, since the other orders are the same deal.
+    is_repeat =
+      dealt.last() is some(last) and @blocks[dealt.size - 1].maker == maker and owner < last
+    if not is_repeat
+        and owner != maker
+        and from_maker < @cap
+        and held < @blocks.count(block => block.maker == owner)
+        and @has_deal(dealt + [owner]) {
+      return true
+    }
+  }
+
+  false
+}
+
+// Sends the action, expects the status that the rules give it, and makes the same change here.
+fn Model.act(edit self, action: Action, people: [Quilter], swap: Int) {
+  match action {
+    :join(who) => {
+      expect people[who].join(swap).status() == if @is_closed { 409 } else { 204 }
+      if not @is_closed { @members.add(who) }
+    }
+    :remove(who, member) => {
+      status = @status(who == member or who == 0, if @members.has(member) { 204 } else { 404 })
+      expect people[who].remove(swap, people[member]).status() == status
+      if status == 204 {
+        _ = @members.swap_remove(member)
+        @blocks.retain(block => block.maker != member)
+      }
+    }
+    :register(who, count) => {
+      reply = people[who].register(swap, batch("a", count))
+      expect reply.status() == @status(true, if @members.has(who) { 201 } else { 403 })
+      if reply.status() != 201 { return }
+      for at in 0..count {
+        @blocks.push(ModelBlock { id: reply.int_at("blocks.{at}.id"), maker: who })
+      }
+
+      @blocks.sort_by(block => block.maker)
+    }
+    :withdraw(who, maker) => {
+      at = @blocks.find_where(block => block.maker == maker) else return
+      status = @status(true, if who == maker or who == 0 { 204 } else { 404 })
+      expect people[who].withdraw(swap, @blocks[at].id).status() == status
+      if status == 204 { _ = @blocks.remove(at) }
+    }
+    :set_cap(who, cap) => {
+      status = @status(who == 0, 200)
+      expect people[who].set_cap(swap, cap).status() == status
+      if status == 200 { @cap = cap }
+    }
+    :close(who) => {
+      status = if who != 0 { 403 } else if @has_deal([]) { 200 } else { 409 }
+      expect people[who].close(swap).status() == status
+      if status == 200 { @is_closed = true }
+    }
+  }
+}
+
+fn Model.status(self, is_allowed: Bool, if_open: Int) -> Int {
+  if not is_allowed { 403 } else if @is_closed { 409 } else { if_open }
+}
+
+fn Model.expect_shown(self, people: [Quilter], swap: Int) {
+  host = people[0]
+  expect host.sees_open(swap) != @is_closed
+  expect host.client.get("/swaps/{swap}").int_at("cap") == @cap
+
+  members = json.decode<Listed<Owner>>(host.client.get("/swaps/{swap}/members").body).items
+  expect members.map(member => member.id) == @members.keys().sorted().map(who => people[who].id)
+
+  blocks = json.decode<Listed<SentBlock>>(host.blocks(swap).body).items
+  expect blocks.map(block => (block.id, block.maker_id))
+    == @blocks.map(block => (block.id, people[block.maker].id))
+}
+
+// Each run ends with a close and the same actions again, so both open and closed swaps get them.
+test "the server agrees with a plain model of a swap" (first: Few, second: Few, actions: Actions) {
+  set_time_limit(5m)
+  with_server(() => {
+    people = ["host", "ann", "bo", "cy"].map(name => add_quilter(name))
+    swap = people[0].add_swap(2).int_at("id")
+    var model = Model { cap: 2, members: Set(), blocks: [] }, envelopes: Text? = none
+    opening: List<Action> = [:join(1), :join(2), :register(1, first), :register(2, second)]
+    for action in opening + actions + [:close(0)] + actions + [:close(0)] {
+      model.act(action, people, swap)
+      model.expect_shown(people, swap)
+      if not model.is_closed { continue }
+
+      shown = people[0].client.get("/swaps/{swap}/envelopes").body
+      if envelopes is none {
+        expect_fair_envelopes(people[0], swap)
+        envelopes = shown
+      }
+
+      expect envelopes == some(shown)
+    }
+  })
+}
+
 // ## Races and failures
 
 test "closes at the same time deal once" {
