@@ -9,6 +9,7 @@ import server/scenarios {
   Reply, TestClient, anonymous, as_user, becomes_true, day, kill, start, wait,
 }
 import server/test_db
+import server/two_worlds
 
 with scenarios
 
@@ -617,4 +618,30 @@ test "each route keeps swaps apart" {
     ],
     read_rows: test_db.rows,
   )
+}
+
+// The members are told how many blocks each has sent, but not what they are.
+test "only its maker and the host can tell what a block is, even once it's dealt" {
+  set_time_limit(5m)
+  is_closed = each(false, true)
+  two_worlds.run(with_server, worlds => {
+    Gathering { swap, host, members } = gather(1, [0, 1])
+    (ann, bo, stranger) = (members[0], members[1], add_quilter("stranger"))
+    outsiders = [bo.client, stranger.client, admin(), anonymous()]
+    added = worlds.secretly_either(
+      owner: host.client,
+      outsiders,
+      () => ann.register(swap, ["Ohio Star"]),
+      () => ann.register(swap, ["Drunkard's Path"]),
+    )
+    if is_closed { expect host.close(swap).status() == 200 }
+
+    // The test can't make these up by itself.
+    block = added.int_at("blocks.0.id")
+    for outsider in outsiders {
+      _ = outsider.put("/swaps/{swap}/cap", `{"cap":2}`)
+      _ = outsider.delete("/swaps/{swap}/blocks/{block}")
+      _ = outsider.delete("/swaps/{swap}/members/{ann.id}")
+    }
+  })
 }
