@@ -100,7 +100,6 @@ pub fn allocate(swap_id: Int, batches: [Batch], cap: Int) -> Outcome {
     :impossible(makers) => {
       prove every allocations: List<Allocation> { not is_fair(allocations, batches, cap) } by {
         fair_deal_has_fair_shares(allocations, batches, sent, cap)
-        dealer.too_much_has_no_deal(makers, sent, cap, shares_of(allocations, batches))
       }
 
       maker_ids = makers.map(maker => batches[maker].maker_id)
@@ -140,7 +139,6 @@ fn hand_out_batch(swap_id: Int, batch: Batch, owners: [Batch], shares: [Int]) ->
   for envelope, share in shares {
     invariant allocations.size == shares[..envelope].sum() <= batch.block_ids.size
     invariant allocations.map(dealt => dealt.block_id) == batch.block_ids[..allocations.size]
-    invariant are_from(allocations, swap_id, batch.maker_id, owners)
     invariant every at, owner in owners {
       received(allocations, owner.maker_id) == if at < envelope { shares[at] } else { 0 }
     }

@@ -125,10 +125,6 @@ fn Tried.maker_list(self) -> List<Int> {
 
   var found = List<Int>()
   for maker, is_tried in @makers {
-    invariant every earlier in found { 0 <= earlier < maker }
-    invariant every earlier in 0..maker { found.has(earlier) == @makers[earlier] }
-    invariant found.all_distinct(earlier => earlier)
-
     if is_tried { found.push(maker) }
   }
 

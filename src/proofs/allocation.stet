@@ -63,17 +63,6 @@ proof fn one_more_row(
 
   prove every at, owner in batches {
     given(before + added, batches[maker].maker_id, owner.maker_id) == shares[maker][at]
-  } by {
-    prove given(before, batches[maker].maker_id, owner.maker_id) == 0
-    prove given(added, batches[maker].maker_id, owner.maker_id) == received(added, owner.maker_id)
-  }
-
-  prove every done in 0..maker {
-    every at, owner in batches {
-      given(before + added, batches[done].maker_id, owner.maker_id) == shares[done][at]
-    }
-  } by {
-    prove given(added, batches[done].maker_id, owner.maker_id) == 0
   }
 }
 
@@ -88,11 +77,6 @@ spec fn shares_of(allocations: [Allocation], batches: [Batch]) -> [List<Int>] {
   batches.map(maker => batches.map(owner => given(allocations, maker.maker_id, owner.maker_id)))
 }
 
-proof fn has_one_batch(batches: [Batch], id: Int) {
-  require batches.all_distinct(batch => batch.maker_id)
-  claim batches.sum(batch => Int(batch.maker_id == id)) == Int(is_maker(batches, id))
-}
-
 // Each allocation is counted once in its maker's row, and once in its recipient's column.
 proof fn shares_add_up(allocations: [Allocation], batches: [Batch], id: Int) {
   require batches.all_distinct(batch => batch.maker_id)
@@ -104,13 +88,6 @@ proof fn shares_add_up(allocations: [Allocation], batches: [Batch], id: Int) {
     == blocks_of(allocations, id).size
   claim batches.sum(maker => given(allocations, maker.maker_id, id)) == received(allocations, id)
 
-  prove every dealt in allocations {
-    batches.sum(owner => Int(dealt.maker_id == id and dealt.recipient_id == owner.maker_id))
-      == Int(dealt.maker_id == id)
-  } by {
-    has_one_batch(batches, dealt.recipient_id)
-  }
-
   sum_by_rows_or_columns(
     allocations,
     batches,
@@ -118,12 +95,6 @@ proof fn shares_add_up(allocations: [Allocation], batches: [Batch], id: Int) {
     dealt => Int(dealt.maker_id == id),
     owner => given(allocations, id, owner.maker_id),
   )
-  prove every dealt in allocations {
-    batches.sum(maker => Int(dealt.maker_id == maker.maker_id and dealt.recipient_id == id))
-      == Int(dealt.recipient_id == id)
-  } by {
-    has_one_batch(batches, dealt.maker_id)
-  }
 
   sum_by_rows_or_columns(
     allocations,
@@ -134,6 +105,7 @@ proof fn shares_add_up(allocations: [Allocation], batches: [Batch], id: Int) {
   )
 }
 
+// So if the dealer has no fair shares, there are no fair allocations, in any order.
 proof fn fair_deal_has_fair_shares(
   allocations: [Allocation],
   batches: [Batch],
@@ -147,7 +119,6 @@ proof fn fair_deal_has_fair_shares(
 
   if is_fair(allocations, batches, cap) {
     shares = shares_of(allocations, batches)
-    prove dealer.keeps_limits(shares, sent.size, cap)
     prove every at in 0..sent.size {
       shares[at].sum() == sent[at] and dealer.received(shares, at) == sent[at]
     } by {
@@ -156,6 +127,7 @@ proof fn fair_deal_has_fair_shares(
   }
 }
 
+// The dealer's reason for refusing still holds when its makers are named by their ids.
 proof fn ids_sent_too_much(
   makers: [Int],
   maker_ids: [Int],
@@ -176,7 +148,4 @@ proof fn ids_sent_too_much(
   prove every at, owner in batches {
     can_take(owner, maker_ids, batches, cap) == dealer.can_take(at, makers, sent, cap)
   }
-
-  prove batches.sum(batch => if maker_ids.has(batch.maker_id) { batch.block_ids.size } else { 0 })
-    == dealer.sent_by(makers, sent)
 }

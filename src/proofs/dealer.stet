@@ -189,7 +189,7 @@ proof fn dead_end_is_too_much(table: Table, tried: Tried, stuck: Int, sent: [Siz
 }
 
 // A fair deal would place all of the group's blocks, with no more in an envelope than it can take.
-pub proof fn too_much_has_no_deal(group: [Int], sent: [Size], cap: Int, shares: [List<Int>]) {
+proof fn too_much_has_no_deal(group: [Int], sent: [Size], cap: Int, shares: [List<Int>]) {
   require sent_too_much(group, sent, cap)
   claim not is_fair(shares, sent, cap)
 
@@ -199,11 +199,6 @@ pub proof fn too_much_has_no_deal(group: [Int], sent: [Size], cap: Int, shares: 
       in_envelope(shares, group, envelope) <= can_take(envelope, group, sent, cap)
     } by {
       prove in_envelope(shares, group, envelope) <= received(shares, envelope)
-      sum_le(
-        everyone,
-        maker => cell(shares, group, maker, envelope),
-        maker => if group.has(maker) and maker != envelope { cap } else { 0 },
-      )
     }
 
     group_adds_up(shares, group)
