@@ -122,6 +122,18 @@ test "a closed swap can't be deleted, or replaced by an open one" {
   ])
 }
 
+// A truncate isn't a delete, and its refusal names no rule.
+test "a closed swap's tables can't be truncated" {
+  cases: List<sql.Statement> = [
+    "truncate allocation",
+    "truncate member cascade",
+    "truncate swap cascade",
+  ]
+  at = each(0..cases.size)
+  expect refusal([open_swap(), [fair_deal(), close()]]) is none
+  expect refusal([[cases[at]]]) is not none
+}
+
 fn wait_until(edit tx: db.Tx, question: sql.Statement<Bool>) {
   while tx.one<Bool>(question) != some(true) {}
 }
