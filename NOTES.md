@@ -14,10 +14,12 @@
 2. I never get one of my own blocks.
 3. I never get more blocks from one maker than the cap allows.
 4. If the blocks can be dealt that way, closing deals them. If they can't, it says so, and the swap
-   stays open with nothing dealt.
-5. Once a swap is closed, its envelopes never change, however often it's closed again.
+   stays open with nothing dealt. The makers that it names did send more than the envelopes can take
+   from them.
+5. Once a swap is closed, its members and their envelopes never change, however often it's closed
+   again.
 6. Only the host sets the cap, closes the swap or looks in the envelopes, and nobody but me and the
-   host can withdraw my blocks.
+   host can see or withdraw my blocks.
 
 ## Other rules
 - A cap is at least 1.

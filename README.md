@@ -56,18 +56,48 @@ Each takes a bearer token. A member's id is their account's.
 - `GET /healthz` needs no token.
 
 ## What's proved, and what isn't
-**Proved,** for any batch sizes and any cap, of the dealer (src/dealer.stet), which decides how many
-of each maker's blocks go in each envelope:
-- Every block is dealt, and everyone gets as many as they sent, none of their own, and no more than
-  the cap from one maker.
-- It says that there's no deal only if none exists. It always finishes, and can't crash unless it
-  runs out of stack or memory.
+### Proved
+Of dealing (src/allocation.stet and src/dealer.stet), for any batches and any cap:
+- Each block goes in exactly one envelope, under its maker's name. Everyone gets as many as they
+  sent, none of their own, and no more than the cap from one maker.
+- It says that there's no deal only if no way of filling the envelopes keeps those rules.
+- The makers that it then names each have a batch, are named once, and together sent more than the
+  envelopes can take from them. An envelope can take no more than its owner sent, and no more than
+  the cap from each maker but its owner. A smaller group may be too much as well.
+- It always finishes, and can't crash unless it runs out of stack or memory.
 
-**Checked by the database on every commit:** the stored envelopes keep those same rules, an open
-swap has none, and a closed swap's cap, blocks and allocations never change.
+That takes a cap of at least 1 and one batch for each maker, which are checked on every call.
 
-**Only tested:** counting the batches for the dealer and turning its numbers into particular blocks,
-which makers a refusal names, what the routes show, who may call them, and that a close is all or
-nothing through races, crashes and repeats. So is speed: the largest swap allowed, of 500 members
-and 50,000 blocks, closes in about 2 seconds. A close is stopped, with the swap left open, after 10
-seconds of computing. The slowest batch sizes that a search could find took under 2.
+Of the routes (src/main.stet, src/closing.stet and src/access.stet):
+- `Closer.close`, which saves a deal, is only ever given what dealing made of the blocks and the cap
+  that were read in the same transaction, which also locked the swap and found it open and the caller
+  its host. If a deal is found, closing can't succeed without saving it. A refusal is made from the
+  makers that dealing named.
+- The checks in front of the cap, the close and the envelopes let the host through and nobody else,
+  and the one for removing a member lets through just the host and that member. The checks for the
+  cap, joining, leaving, registering and withdrawing refuse a closed swap, and the one for envelopes
+  refuses an open one.
+
+**The proofs stop at the SQL and the JSON.** They don't show that a statement reads, locks or writes
+the right rows, that a reply shows what it should, or that a token leads to the right account. Nor
+do they show that a route other than closing uses the right check.
+
+### Checked by the database on every commit
+These hold for other programs' writes too, short of changing the schema or turning off its triggers.
+- The stored envelopes keep the rules of a deal, and an open swap has none.
+- A closed swap's cap, members, blocks and allocations never change, and no swap is deleted. The
+  names on an envelope are the accounts' current ones, which no route changes.
+- The quotas in NOTES.md.
+
+### Only tested
+- What the routes do and show, including that only its maker and the host can withdraw a block.
+  Generated runs of requests are compared with a plain model, which looks for a deal by brute force.
+- Who may call each route, and that one swap's people can't reach another's data.
+- That no reply to anyone but a block's maker and the host depends on its description. Staff can
+  still give themselves anyone's token.
+- That a close is all or nothing through races and repeats, and through each single fault that the
+  simulation knows, such as a crash or a lost message. Faults in combination are only sampled.
+- Speed. The largest swap allowed, of 500 members and 50,000 blocks, closes in 2 to 3 seconds.
+  test/largest_swap.py runs one while Postgres's statistics are stale, and fails if a page of its
+  members, blocks or envelopes is slow. A close is stopped, with the swap left open, after 10
+  seconds of computing. The slowest batch sizes that a search could find took under 2.
