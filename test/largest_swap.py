@@ -19,6 +19,10 @@ LONGEST = "\U0001f9f5" * 200
 # other's, where there are 36 * 35 shares.
 LEAST_CAP = 18
 
+# Many tiny batches ahead of a few large ones, which need nearly every place in the tiny envelopes.
+LOPSIDED = [2] * 282 + [8] * 82 + [391] * 22 + [143] * 84 + [898] * 30
+LOPSIDED_LEAST_CAP = 9
+
 # Seconds for one page, which takes 0.01 to 0.2. With a plan that scans the swap's blocks again for
 # each row, the members took 6, and the envelopes timed out at 30.
 READ_LIMITS = {
@@ -136,11 +140,22 @@ def run_swap():
     assert not sent and not makers
 
 
+def run_lopsided_swap():
+    _, host = add_quilter("host")
+    swap = add_swap(host, LOPSIDED_LEAST_CAP)
+    for count in LOPSIDED:
+        _, token = add_quilter("quilter")
+        call(token, "POST", f"{swap}/members", status=204)
+        call(token, "POST", f"{swap}/blocks", {"descriptions": ["Star"] * count}, 201)
+    call(host, "POST", f"{swap}/close")
+
+
 server = subprocess.Popen([os.environ["PROGRAM"]], env={**os.environ, "ADMIN_TOKEN": ADMIN})
 try:
     wait_until_up(server)
     run_small_swap()
     run_swap()
+    run_lopsided_swap()
     counted = psql("select reltuples from pg_class where oid = 'block'::regclass")
     assert counted == "30", f"the statistics weren't stale, since they count {counted} blocks"
     for route, limit in READ_LIMITS.items():
