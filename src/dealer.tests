@@ -1,4 +1,5 @@
 import random
+import tasks
 
 // ## A plain version, written from the spec's words
 
@@ -41,8 +42,8 @@ fn is_too_much(sent: [Size], cap: Int, makers: [Int]) -> Bool {
 }
 
 // Either answer can be checked by itself, however large the swap is.
-fn is_answered_rightly(sent: [Size], cap: Int) -> Bool {
-  match deal(sent, cap) {
+fn is_right(outcome: Outcome, sent: [Size], cap: Int) -> Bool {
+  match outcome {
     :dealt(shares) => keeps_the_rules(sent, cap, shares)
     :impossible(makers) => is_too_much(sent, cap, makers)
   }
@@ -73,12 +74,47 @@ test "every small swap is dealt exactly if trying all deals finds one" {
     counts = List.filled_by(5, place => digits / 5.pow(place) % 5)
     sent = counts.map(count => Size(count))
     expect (deal(sent, cap) is :dealt(_)) == can_finish(counts, counts, cap, 0)
-    expect is_answered_rightly(sent, cap)
+    expect is_right(deal(sent, cap), sent, cap)
   }
 }
 
 test "larger swaps get the right answer, on both sides of the least cap that works" {
   var rng = random.new(each(0..40))
   sent = List.filled_by(rng.below(30), _ => Size(rng.below(1 + rng.below(60))))
-  for cap in 1..=12 { expect is_answered_rightly(sent, cap) }
+  for cap in 1..=12 { expect is_right(deal(sent, cap), sent, cap) }
+}
+
+// ## Speed
+
+// Returns 1 to `most`, with each order of magnitude as likely as the next.
+fn any_scale(edit rng: random.Rng, most: Int) -> Int {
+  F64(most + 1).pow(rng.float()).to_int_clamped(1, most)
+}
+
+// Draws a swap that's near the quotas, whose members come in runs with batches of one size.
+fn large_swap(edit rng: random.Rng) -> List<Size> {
+  loop {
+    var sent = List<Size>()
+    while sent.size < 500 {
+      members = min(any_scale(edit rng, 500), 500 - sent.size)
+      sent.grow_by(members, Size(any_scale(edit rng, 1000)))
+    }
+
+    if 40_000 <= sent.sum(count => Int(count)) <= 50_000 { return sent }
+  }
+}
+
+// A close fails if it computes for 3 s, since the database then ends its transaction. The hardest
+// caps are those next to the least that works, so this closes in on that one.
+test "a swap of the largest size is answered within a second, whatever its batches and cap" {
+  set_time_limit(120s)
+  var rng = random.new(each(0..20))
+  sent = large_swap(edit rng)
+  var too_low = 0, enough = 1000
+  while too_low + 1 < enough {
+    cap = min(2 * too_low + 1, (too_low + enough) / 2)
+    outcome = tasks.isolated(tasks.Limits { cpu: :total(1s) }, () => deal(sent, cap))
+    expect is_right(outcome, sent, cap)
+    if outcome is :dealt(_) { enough = cap } else { too_low = cap }
+  }
 }
