@@ -2,7 +2,8 @@
 // each is both a maker and the owner of an envelope.
 //
 // This is a maximum flow from makers to envelopes. Blocks are placed one at a time, and one that
-// fits nowhere takes the place of another maker's, which is placed again in its turn.
+// fits nowhere takes the place of another maker's, which is placed again in its turn. That search
+// is slow, so the order of the makers and the choice of an envelope are meant to keep it rare.
 
 part proofs/dealer
 
@@ -73,22 +74,25 @@ pub fn deal(sent: [Size], cap: Int) -> Outcome {
 
   members = sent.size
   var table = Table {
+    sent,
     cap,
     shares: List.filled(members, List.filled(members, 0)),
     room: List.filled_by(members, member => Int(sent[member])),
   }
 
-  for maker in 0..members {
+  order = largest_first(sent)
+  for turn, maker in order {
     invariant table.is_sound(members) and table.cap == cap
     invariant every envelope in 0..members { table.capacity(envelope) == sent[envelope] }
     invariant every other in 0..members {
-      table.shares[other].sum() == if other < maker { sent[other] } else { 0 }
+      table.shares[other].sum() == if order[..turn].has(other) { sent[other] } else { 0 }
     }
 
     for placed in 0..sent[maker] {
       invariant table.shares[maker].sum() == placed
       invariant every other in 0..members {
-        other == maker or table.shares[other].sum() == if other < maker { sent[other] } else { 0 }
+        other == maker
+          or table.shares[other].sum() == if order[..turn].has(other) { sent[other] } else { 0 }
       }
 
       var tried = Tried.nothing(members)
@@ -108,8 +112,17 @@ pub fn deal(sent: [Size], cap: Int) -> Outcome {
   :dealt(table.shares)
 }
 
+// A large batch needs a place in most of the envelopes, so it goes before they fill.
+fn largest_first(sent: [Size]) -> List<Int> {
+  claim every maker in result { 0 <= maker < sent.size }
+  claim every maker in 0..sent.size { result.has(maker) }
+  claim result.all_distinct(maker => maker)
+
+  List.filled_by(sent.size, maker => Int(maker)).sorted_by(maker => -sent[maker])
+}
+
 // A deal in progress. `room` is how many more blocks each envelope needs.
-type Table { cap: Int, shares: Shares, room: List<Int> }
+type Table { sent: List<Size>, cap: Int, shares: Shares, room: List<Int> }
 
 // Where the search for one block's place has been.
 type Tried { makers: List<Bool>, envelopes: List<Bool> }
@@ -135,8 +148,19 @@ fn Table.may_give(self, maker: Int, envelope: Int) -> Bool {
   maker != envelope and @shares[maker][envelope] < @cap
 }
 
-// Returns an envelope that has room for one of the maker's blocks. For variety, it's the one with
-// the fewest of them so far. A tie goes to the emptiest, which leaves fewer blocks to move later.
+// For variety, a batch is spread evenly over envelopes of one size, with a tie going to the
+// emptier. Between sizes it's shared in proportion to their room, or the last makers couldn't fill
+// the large ones.
+fn Table.prefers(self, maker: Int, envelope: Int, rival: Int) -> Bool {
+  (share, rival_share) = (@shares[maker][envelope], @shares[maker][rival])
+  if @sent[envelope] == @sent[rival] {
+    (share, @room[rival]) < (rival_share, @room[envelope])
+  } else {
+    @room[envelope] * (i128(rival_share) + 1) > @room[rival] * (i128(share) + 1)
+  }
+}
+
+// Returns an envelope that has room for one of the maker's blocks.
 fn Table.best_envelope(self, maker: Int) -> Int? {
   proved require @is_sound(@room.size) and 0 <= maker < @room.size
   claim if result is some(found) {
@@ -148,11 +172,7 @@ fn Table.best_envelope(self, maker: Int) -> Int? {
   var best: Int? = none
   for envelope, room in @room {
     if room == 0 or not @may_give(maker, envelope) { continue }
-    if best is some(rival)
-        and (@shares[maker][rival], room) <= (@shares[maker][envelope], @room[rival]) {
-      continue
-    }
-
+    if best is some(rival) and not @prefers(maker, envelope, rival) { continue }
     best = envelope
   }
 

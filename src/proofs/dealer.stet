@@ -4,6 +4,7 @@ part of dealer
 
 spec fn Table.is_sound(self, members: Int) -> Bool {
   keeps_limits(@shares, members, @cap)
+    and @sent.size == members
     and @room.size == members
     and every room in @room { room >= 0 }
 }
