@@ -29,11 +29,14 @@ fn admin() -> TestClient { with_token("admin", admin_token) }
 
 data Quilter { id: Int, client: TestClient }
 
-fn add_quilter(name: Str) -> Quilter {
-  body = json.object().text("name", name).text("role", "quilter").finish()
+fn with_new_token(name: Str, id: Int) -> TestClient {
+  with_token(name, admin().post("/accounts/{id}/token", "").text_at("token"))
+}
+
+fn add_quilter(name: Str, role: Str = "quilter") -> Quilter {
+  body = json.object().text("name", name).text("role", role).finish()
   id = admin().post("/accounts", body).int_at("id")
-  token = admin().post("/accounts/{id}/token", "").text_at("token")
-  Quilter { id, client: with_token(name, token) }
+  Quilter { id, client: with_new_token(name, id) }
 }
 
 fn Quilter.add_swap(self, cap: Int, name: Str = "Stars") -> Reply {
@@ -549,6 +552,28 @@ test "if a message is lost during a close, all of the blocks are dealt or none" 
 test "whatever else fails during a close, all of the blocks are dealt or none" {
   set_time_limit(5m)
   expect_all_or_nothing((host, swap) => simulate(except: losses, () => host.close(swap)))
+}
+
+// ## Replaced tokens
+
+// The server signs a request in when its headers arrive, and only again if its body takes over 3 s.
+fn Quilter.call_as_token_ends(self, method: Str, path: Str, body: Str) -> Reply {
+  replies = tasks.map([true, false], is_slow => {
+    if is_slow { return @client.with_slow_body(2s).call(method, path, body) }
+    wait(1s)
+    admin().post("/accounts/{@id}/token", "")
+  })
+
+  expect replies[1].status() == 201
+  replies[0]
+}
+
+test "a stolen staff token can't get itself a new one once it's been replaced" {
+  with_server(() => {
+    thief = add_quilter("stolen", "staff")
+    expect thief.call_as_token_ends("POST", "/accounts/{thief.id}/token", `{        }`).status()
+      == 401
+  })
 }
 
 // ## Access
