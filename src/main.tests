@@ -576,6 +576,64 @@ test "a stolen staff token can't get itself a new one once it's been replaced" {
   })
 }
 
+table valid_body(pattern: Str) -> Str {
+  "/accounts"              => `{"name":"New","role":"staff"}`
+  "/swaps"                 => `{"name":"New","cap":1}`
+  "/swaps/:swap_id/cap"    => `{"cap":2}`
+  "/swaps/:swap_id/blocks" => `{"descriptions":["New"]}`
+  else                     => `{        }`
+}
+
+test "no route makes a change whose token was replaced on the way" {
+  set_time_limit(120s)
+  with_server(() => {
+    id = add_quilter("stolen", "staff").id
+    _ = gather(1, [1, 1])
+    routes = scenarios.served_routes().filter(((method, _)) => method != "GET")
+    expect not routes.is_empty()
+
+    var served = List<Text>()
+    for (method, pattern) in routes {
+      thief = Quilter { id, client: with_new_token("stolen", id) }
+      path = scenarios.fill_in_path(pattern, ["1"])[0]
+      reply = thief.call_as_token_ends(method, path, valid_body(pattern))
+      if reply.status() != 401 { served.push("{method} {pattern}") }
+    }
+
+    expect served == []
+  })
+}
+
+// Holds the swap's lock, as a long close does.
+fn keep_busy(swap: Int, time: Duration) {
+  var connection = test_db.of_scene()
+  connection.idle_transaction_timeout = none
+  with db.Pool = db.new_pool(), Db = connection {
+    db.transaction_no_retry(tx => {
+      _ = tx.one<Int>("select id from swap where id = {swap} for no key update")
+      wait(time)
+    })
+  }
+}
+
+test "a change that's waiting for its swap isn't saved after its token is replaced" {
+  with_server(() => {
+    Gathering { swap, host, members } = gather(1, [0])
+    counts = tasks.map_index(3, step => {
+      wait(1s * step)
+      match step {
+        0 => keep_busy(swap, 5s)
+        1 => _ = members[0].register(swap, ["Late"])
+        else => _ = with_new_token("quilter0", members[0].id)
+      }
+
+      host.blocks(swap).int_at("items.size")
+    })
+
+    expect host.blocks(swap).int_at("items.size") == counts[2]
+  })
+}
+
 // ## Access
 
 // The test knows a row by its id, so no two tables here use the same ones.
