@@ -22,36 +22,60 @@ pub Role is Json
 pub Role is Row
 
 // The first migration adds this account, which is staff.
-const admin_id: Str = "1"
+const admin_id = 1
+
+// An account, and the token that it signed in with. The admin's setting has no hash.
+pub type Login { account_id: Int, token_hash: [u8; 32]? }
+
+fn Login.account_key(self) -> Text { "{@account_id}" }
 
 data TokenOwner is Row { id: Int, role: Role }
 
 // The admin's token is a setting. Every other is stored, as its hash.
-pub fn sign_in(request: http.SignInRequest, admin_token: keys.Key) -> auth.SignIn<Text> {
+pub fn sign_in(request: http.SignInRequest, admin_token: keys.Key) -> auth.SignIn<Login> {
   proof = auth.verify_key("ADMIN_TOKEN", request.bearer(), admin_token) catch e {
     return auth.key_unavailable(e)
   }
 
   if proof is not none {
-    return auth.by_proof_lookup(proof, _ => :found(copy admin_id, Int(Role.staff)))
+    admin = Login { account_id: admin_id, token_hash: none }
+    return auth.by_proof_lookup_with_id(
+      proof,
+      _ => :found(admin, Int(Role.staff)),
+      Login.account_key,
+    )
   }
 
-  auth.by_hash(request.bearer(), hash => {
-    owner = Accounts.whole().find_by_token<TokenOwner>("token_hash", hash) else return :unknown
-    :found("{owner.id}", Int(owner.role))
-  })
+  auth.by_hash_with_id(request.bearer(), find_login, Login.account_key)
+}
+
+fn find_login(take hash: [u8; 32]) -> auth.LookupResult<Login> {
+  owner = Accounts.whole().find_by_token<TokenOwner>("token_hash", hash) else return :unknown
+  :found(Login { account_id: owner.id, token_hash: hash }, Int(owner.role))
 }
 
 pub type Accounts {}
 Accounts is tables.Shared { name = "account" }
 
-pub fn accounts_for_staff(_: Staff<Text>) -> sql.Writable<Accounts, sql.Everyone> {
+// Every change begins here, since its token may have been replaced after it signed in. The lock
+// makes a later replacement wait for the commit.
+fn Login.lock_account(self, edit tx: Tx) {
+  hash = @token_hash else return
+  holders = Accounts.rows().where("token_hash = {hash}")
+  if tx.find_for_update<TokenOwner>(holders, @account_id) is none {
+    fail error.new(401, code: "token_replaced")
+  }
+}
+
+pub fn accounts_for_staff(
+  staff: Staff<Login>,
+  edit tx: Tx,
+) -> sql.Writable<Accounts, sql.Everyone> {
+  staff.id.lock_account(edit tx)
   Accounts.rows()
 }
 
-pub fn account_id(caller: SignedIn<Text>) -> Int {
-  caller.id.to_int() else panic("sign_in only gives out the ids of accounts")
-}
+pub fn account_id(caller: SignedIn<Login>) -> Int { caller.id.account_id }
 
 // ## Swaps
 
@@ -72,11 +96,12 @@ pub Swap is row_ids.Table {
   fn column() -> row_ids.Column { Swap.whole().ids_in("id") }
 }
 
-pub fn hosted_swaps(caller: SignedIn<Text>) -> sql.Writable<Swap, sql.Everyone> {
+pub fn hosted_swaps(caller: SignedIn<Login>, edit tx: Tx) -> sql.Writable<Swap, sql.Everyone> {
+  caller.id.lock_account(edit tx)
   Swap.rows().restrict_to("host_id = {account_id(caller)}")
 }
 
-pub fn all_swaps(_: SignedIn<Text>) -> sql.Rows<Swap> { Swap.rows().read_only() }
+pub fn all_swaps(_: SignedIn<Login>) -> sql.Rows<Swap> { Swap.rows().read_only() }
 
 // ## Callers at one swap
 // A route under /swaps/:swap_id takes a Reader, or locks the swap to get a Writer. Anyone who's
@@ -86,10 +111,10 @@ data InSwap { swap_id: Int }
 
 pub check Reader { pub readonly id: Int, pub readonly swap: Swap }
 
-pub Reader is verbs.Caller<Text> {
+pub Reader is verbs.Caller<Login> {
   checks = ["swap exists"]
   may_write = false
-  fn admit(take by: SignedIn<Text>, given: InSwap, edit tx: Tx) -> Reader {
+  fn admit(take by: SignedIn<Login>, given: InSwap, edit tx: Tx) -> Reader {
     Reader { id: account_id(by), swap: error.found(tx.find<Swap>(Swap.rows(), given.swap_id)) }
   }
 }
@@ -98,7 +123,8 @@ pub Reader is verbs.Caller<Text> {
 pub check Writer { pub readonly id: Int, pub readonly swap: Swap }
 
 // This can't be an `admit`, which runs in a read-only transaction ahead of a large body.
-pub fn lock_swap(caller: SignedIn<Text>, edit tx: Tx, swap_id: Int) -> Writer {
+pub fn lock_swap(caller: SignedIn<Login>, edit tx: Tx, swap_id: Int) -> Writer {
+  caller.id.lock_account(edit tx)
   swap = error.found(tx.find_for_update<Swap>(Swap.rows(), swap_id))
   Writer { id: account_id(caller), swap }
 }

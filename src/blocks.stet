@@ -4,9 +4,9 @@ import server/db { Page, Tx }
 import server/http { Created, SignedIn }
 import server/owned
 import server/verbs { Verbs }
-import ./access { Block, Reader }
+import ./access { Block, Login, Reader }
 
-pub fn add_routes(edit router: http.Router<Text>) {
+pub fn add_routes(edit router: http.Router<Login>) {
   // The largest batch fits, even if JSON takes 12 bytes to escape each of its characters.
   router.with(http.Options { max_body: 2_500_000 }, group => {
     group.change("POST /swaps/:swap_id/blocks", register_blocks)
@@ -23,7 +23,7 @@ data Batch is Json { descriptions: Descriptions }
 data Registered is Json { blocks: List<Block> }
 
 fn register_blocks(
-  caller: SignedIn<Text>,
+  caller: SignedIn<Login>,
   edit tx: Tx,
   swap_id: Int,
   batch: Batch,
@@ -48,7 +48,7 @@ fn list_blocks(reader: Reader, edit tx: Tx, paging: owned.Wanted<1000>) -> Page<
   tx.page<Block>(blocks, "maker_id, id", paging.page())
 }
 
-fn withdraw_block(caller: SignedIn<Text>, edit tx: Tx, swap_id: Int, block_id: Int) {
+fn withdraw_block(caller: SignedIn<Login>, edit tx: Tx, swap_id: Int, block_id: Int) {
   writer = access.lock_swap(caller, edit tx, swap_id)
   tx.must_change(access.block_withdrawal(writer, block_id))
 }

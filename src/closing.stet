@@ -3,10 +3,10 @@ import json { Json }
 import server/db { Tx }
 import server/http { SignedIn }
 import server/verbs { Verbs }
-import ./access
+import ./access { Login }
 import ./allocation
 
-pub fn add_routes(edit router: http.Router<Text>) {
+pub fn add_routes(edit router: http.Router<Login>) {
   // The largest swaps take longer to deal than a request usually may. A repeat needs no key, since
   // it finds the swap closed.
   router.with(http.Options { cpu: 10s }, group => {
@@ -14,7 +14,7 @@ pub fn add_routes(edit router: http.Router<Text>) {
   })
 }
 
-fn close_swap(caller: SignedIn<Text>, edit tx: Tx, swap_id: Int) -> http.Response {
+fn close_swap(caller: SignedIn<Login>, edit tx: Tx, swap_id: Int) -> http.Response {
   // A deal that's found is saved, and a refusal names the makers that `allocate` did.
   claim after allocation.allocate(_, _, _) returned :dealt(_) { access.Closer.close called }
   claim if succeeds { access.Closer.close never failed }

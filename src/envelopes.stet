@@ -6,9 +6,9 @@ import server/db { Page, Tx }
 import server/http
 import server/owned
 import server/verbs { Verbs }
-import ./access { DealtBlock, Member, Reader }
+import ./access { DealtBlock, Login, Member, Reader }
 
-pub fn add_routes(edit router: http.Router<Text>) {
+pub fn add_routes(edit router: http.Router<Login>) {
   // A page of the largest envelopes is about 25 MB.
   router.with(http.Options { cpu: 2s }, group => {
     group.query("GET /swaps/:swap_id/envelopes", list_envelopes)

@@ -8,7 +8,7 @@ import system
 import server/config
 import server/db { Db, Tx }
 import server/http
-import ./access { Role }
+import ./access { Login, Role }
 import ./accounts
 import ./allocation
 import ./blocks
@@ -37,7 +37,7 @@ claim before access.Closer.close(closer, _, saved) inside db.change {
   }
 }
 
-fn add_routes(edit router: http.Router<Text>) {
+fn add_routes(edit router: http.Router<Login>) {
   accounts.add_routes(edit router)
   swaps.add_routes(edit router)
   members.add_routes(edit router)

@@ -5,9 +5,9 @@ import server/http { Created, SignedIn }
 import server/owned
 import server/row
 import server/verbs { Verbs }
-import ./access { Cap, Reader, Swap }
+import ./access { Cap, Login, Reader, Swap }
 
-pub fn add_routes(edit router: http.Router<Text>) {
+pub fn add_routes(edit router: http.Router<Login>) {
   router.change("POST /swaps", add_swap)
   router.read("GET /swaps", list_swaps)
   router.query("GET /swaps/:swap_id", show_swap)
@@ -17,15 +17,16 @@ pub fn add_routes(edit router: http.Router<Text>) {
 type Name = Text where 1 <= it.char_count() <= 200
 data NewSwap is Json { name: Name, cap: Cap }
 
-fn add_swap(caller: SignedIn<Text>, edit tx: Tx, new: NewSwap) -> Created<Swap> {
+fn add_swap(caller: SignedIn<Login>, edit tx: Tx, new: NewSwap) -> Created<Swap> {
+  hosted = access.hosted_swaps(caller, edit tx)
   Created(row.required(tx.execute_one<Swap>("""
-    insert into {access.hosted_swaps(caller)} (host_id, name, cap)
+    insert into {hosted} (host_id, name, cap)
     values ({access.account_id(caller)}, {new.name}, {new.cap})
     returning *
     """)))
 }
 
-fn list_swaps(caller: SignedIn<Text>, paging: owned.Wanted<100>) -> Page<Swap> {
+fn list_swaps(caller: SignedIn<Login>, paging: owned.Wanted<100>) -> Page<Swap> {
   db.page<Swap>(access.all_swaps(caller), "id", paging.page())
 }
 
@@ -33,7 +34,7 @@ fn show_swap(reader: Reader, edit _tx: Tx) -> Swap { reader.swap }
 
 data NewCap is Json { cap: Cap }
 
-fn set_cap(caller: SignedIn<Text>, edit tx: Tx, swap_id: Int, new: NewCap) -> Swap {
+fn set_cap(caller: SignedIn<Login>, edit tx: Tx, swap_id: Int, new: NewCap) -> Swap {
   writer = access.lock_swap(caller, edit tx, swap_id)
   row.required(tx.execute_one<Swap>("""
     update {access.editable_swap(writer)} set cap = {new.cap} where id = {writer.swap.id}
