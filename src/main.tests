@@ -634,6 +634,35 @@ test "a change that's waiting for its swap isn't saved after its token is replac
   })
 }
 
+// ## Crowding
+
+// Sends more requests than the server has connections while the swap is busy, and returns how long
+// the host of another swap then waits.
+fn delay_to_others(busy_swap: Int, request: concurrent fn() -> Reply) -> Duration {
+  other = add_quilter("other")
+  other_swap = other.add_swap(1).int_at("id")
+  times = tasks.map_index(3, step => {
+    wait(1s * step)
+    began = Clock.monotonic()
+    match step {
+      0 => keep_busy(busy_swap, 8s)
+      1 => expect tasks.map_index(20, _ => request().status()).all(status => status <= 409)
+      else => expect other.close(other_swap).status() == 200
+    }
+
+    Clock.monotonic() - began
+  })
+
+  times[2]
+}
+
+test "a host who sends many closes at once doesn't hold up another swap" {
+  with_server(() => {
+    Gathering { swap, host, members: _ } = gather(1, [2, 2])
+    expect delay_to_others(swap, () => host.close(swap)) < 1s
+  })
+}
+
 // ## Access
 
 // The test knows a row by its id, so no two tables here use the same ones.
