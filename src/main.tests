@@ -663,6 +663,18 @@ test "a host who sends many closes at once doesn't hold up another swap" {
   })
 }
 
+test "no route lets one caller hold up another swap" {
+  set_time_limit(5m)
+  with_server(() => {
+    _ = gather(1, [1, 1])
+    stranger = add_quilter("stranger").client
+    for (method, pattern) in scenarios.served_routes() {
+      path = scenarios.fill_in_path(pattern, ["1"])[0]
+      expect delay_to_others(1, () => stranger.call(method, path, valid_body(pattern))) < 1s
+    }
+  })
+}
+
 // ## Access
 
 // The test knows a row by its id, so no two tables here use the same ones.
