@@ -1,6 +1,7 @@
 // Who is calling, and which rows they may reach. A statement takes each table from one of these
 // functions, so a handler can't forget a check.
 
+import codec
 import error
 import json { Json }
 import keys
@@ -28,6 +29,7 @@ const admin_id = 1
 pub type Login { account_id: Int, token_hash: [u8; 32]? }
 
 fn Login.account_key(self) -> Text { "{@account_id}" }
+pub fn Login.token_key(self) -> Text { codec.hex(@token_hash else return "admin") }
 
 data TokenOwner is Row { id: Int, role: Role }
 

@@ -17,6 +17,7 @@ import ./database
 import ./envelopes
 import ./members
 import ./swaps
+import ./turns
 
 // Whichever route closes a swap, it first locks it, and finds it open and the caller its host. In
 // the same transaction it reads the swap's blocks, and saves just what `allocate` makes of them.
@@ -78,6 +79,7 @@ fn main() {
         request => access.sign_in(request, admin_token),
         http.json_errors,
         add_routes,
+        order: turns.TakeTurns {},
       )
     }
   })

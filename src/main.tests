@@ -675,6 +675,23 @@ test "no route lets one caller hold up another swap" {
   })
 }
 
+test "unfinished requests get their own token's next one a 429, but not a new token's" {
+  with_server(() => {
+    ann = add_quilter("ann")
+    slow = Quilter { id: ann.id, client: ann.client.with_slow_body(40s) }
+    _ = tasks.map_index(5, at => {
+      if at < 4 {
+        _ = slow.add_swap(1)
+        return
+      }
+
+      wait(1s)
+      expect ann.add_swap(1).status() == 429
+      expect with_new_token("ann", ann.id).get("/swaps").int_at("items.size") == 0
+    })
+  })
+}
+
 // ## Access
 
 // The test knows a row by its id, so no two tables here use the same ones.
