@@ -238,7 +238,8 @@ pub fn visible_blocks(reader: Reader, edit tx: Tx) -> sql.Rows<Block> {
 }
 
 pub fn own_blocks(writer: Writer, edit tx: Tx) -> sql.Writable<Block, sql.Everyone> {
-  claim if succeeds { writer.swap.closed_at is none }
+  claim succeeds == (Swap.has_member(writer.swap, _, writer.id) returned true)
+  claim (Swap.has_member called) == (writer.swap.closed_at is none)
 
   writer.swap.check_open()
   if not writer.swap.has_member(edit tx, writer.id) { fail not_a_member() }

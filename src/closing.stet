@@ -15,9 +15,21 @@ pub fn add_routes(edit router: http.Router<Login>) {
 }
 
 fn close_swap(caller: SignedIn<Login>, edit tx: Tx, swap_id: Int) -> http.Response {
-  // A deal that's found is saved, and a refusal names the makers that `allocate` did.
+  // An open swap is always dealt, and only with its own blocks and cap.
+  claim if succeeds {
+    any access.closer(_) returned found { found is none or allocation.allocate called }
+  }
+
+  claim before allocation.allocate(_, given, cap) {
+    any access.Closer.batches(reader, _) returned batches {
+      given == batches and cap == reader.swap.cap
+    }
+  }
+
+  // A deal that's found is saved. Otherwise it's refused, with the makers that `allocate` named.
   claim after allocation.allocate(_, _, _) returned :dealt(_) { access.Closer.close called }
   claim if succeeds { access.Closer.close never failed }
+  claim after allocation.allocate(_, _, _) returned :impossible(_) { no_deal called }
   claim before no_deal(named) {
     any allocation.allocate(_, _, _) returned outcome {
       outcome is :impossible(maker_ids) and maker_ids == named
