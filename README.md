@@ -36,7 +36,7 @@ Each takes a bearer token. A member's id is their account's.
 | Route | Who | What it does |
 |-|-|-|
 | `POST /accounts` | Staff | Adds an account: `name`, and a `role` of `quilter` or `staff` |
-| `POST /accounts/:id/token` | Staff | Gives it a token, and ends its last one |
+| `POST /accounts/:id/token` | Staff | Gives it a token, and ends the last one that it was given |
 | `POST /swaps` | Anyone | Starts a swap, as its host: `name`, `cap` |
 | `GET /swaps`, `GET /swaps/:id` | Anyone | Shows swaps. An open one's `closed_at` is null |
 | `PUT /swaps/:id/cap` | Host | Changes the `cap` |
@@ -53,7 +53,7 @@ Each takes a bearer token. A member's id is their account's.
   together sent more than the envelopes can take from them.
 - A list has `items`. If there are more, pass its `next` as `?after=`.
 - Send an `Idempotency-Key` header to retry a new swap or batch without adding it twice.
-- `GET /healthz` needs no token.
+- `GET /healthz` needs no token, and doesn't ask the database.
 
 ## What's proved, and what isn't
 ### Proved
@@ -71,12 +71,13 @@ That takes a cap of at least 1 and one batch for each maker, which are checked o
 Of the routes (src/main.stet, src/closing.stet and src/access.stet):
 - `Closer.close`, which saves a deal, is only ever given what dealing made of the blocks and the cap
   that were read in the same transaction, which also locked the swap and found it open and the caller
-  its host. If a deal is found, closing can't succeed without saving it. A refusal is made from the
-  makers that dealing named.
+  its host. Closing an open swap always deals, unless the request fails. If a deal is found, it can't
+  succeed without saving it. If there's none, it makes a refusal from the makers that dealing named.
 - The checks in front of the cap, the close and the envelopes let the host through and nobody else,
   and the one for removing a member lets through just the host and that member. The checks for the
   cap, joining, leaving, registering and withdrawing refuse a closed swap, and the one for envelopes
-  refuses an open one.
+  refuses an open one. In an open swap, the one for registering lets through just those whom its
+  lookup finds to be members.
 
 **The proofs stop at the SQL and the JSON.** They don't show that a statement reads, locks or writes
 the right rows, that a reply shows what it should, or that a token leads to the right account. Nor
@@ -93,11 +94,16 @@ These hold for other programs' writes too, short of changing the schema or turni
 - What the routes do and show, including that only its maker and the host can withdraw a block.
   Generated runs of requests are compared with a plain model, which looks for a deal by brute force.
 - Who may call each route, and that one swap's people can't reach another's data.
+- That no route saves a change once its token has been replaced. A read that's already on its way
+  may still be answered.
+- That one caller's requests can't take all of the database's connections. Four or more callers who
+  wait for a busy swap still can, and everyone else then waits too.
 - That no reply to anyone but a block's maker and the host depends on its description. Staff can
   still give themselves anyone's token.
 - That a close is all or nothing through races and repeats, and through each single fault that the
   simulation knows, such as a crash or a lost message. Faults in combination are only sampled.
 - Speed. The largest swap allowed, of 500 members and 50,000 blocks, closes in 2 to 3 seconds.
   test/largest_swap.py runs one while Postgres's statistics are stale, and fails if a page of its
-  members, blocks or envelopes is slow. A close is stopped, with the swap left open, after 10
-  seconds of computing. The slowest batch sizes that a search could find took under 2.
+  members, blocks or envelopes is slow. A close fails, with the swap left open, if dealing takes
+  over 3 seconds. The slowest batch sizes that a search could find took about 0.1, and drawn swaps
+  of the largest size are tested against a limit of 1.

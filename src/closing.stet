@@ -7,8 +7,9 @@ import ./access { Login }
 import ./allocation
 
 pub fn add_routes(edit router: http.Router<Login>) {
-  // The largest swaps take longer to deal than a request usually may. A repeat needs no key, since
-  // it finds the swap closed.
+  // The largest swaps take longer to deal than a request usually may. The real limit is 3 s, after
+  // which the database ends an idle transaction. A repeat needs no key, since it finds the swap
+  // closed.
   router.with(http.Options { cpu: 10s }, group => {
     group.change("POST /swaps/:swap_id/close", close_swap, key: :ignored)
   })

@@ -1,5 +1,5 @@
 #!/usr/bin/env python3
-"""Runs the largest swap that the quotas allow through the built program, with uneven batches."""
+"""Runs the largest swap that the quotas allow through the built program, and a lopsided one."""
 import collections
 import concurrent.futures
 import json
