@@ -531,6 +531,15 @@ fn expect_all_or_nothing(close: fn(Quilter, Int) -> Reply) {
   with_server(() => {
     Gathering { swap, host, members: _ } = gather(1, [2, 1, 1])
     first = close(host, swap)
+
+    // A close may outlive its connection, so look in one statement, and then let it finish.
+    expect test_db.rows("""
+      select id from swap
+      where (select count(*) from allocation) <> case when closed_at is null then 0 else 4 end
+      """)
+      .is_empty()
+    wait(1m)
+
     (was_open, dealt) = (host.sees_open(swap), stored_allocations())
     expect dealt.size == if was_open { 0 } else { 4 }
     if first.end is :status(200) { expect not was_open }
@@ -552,6 +561,13 @@ test "if a message is lost during a close, all of the blocks are dealt or none" 
 test "whatever else fails during a close, all of the blocks are dealt or none" {
   set_time_limit(5m)
   expect_all_or_nothing((host, swap) => simulate(except: losses, () => host.close(swap)))
+}
+
+test "a close that outlives its connection deals all of the blocks or none" {
+  faults = "random_fault(step, 1), random_fault(step, 4), order(4046749472), dice(206381)"
+  expect_all_or_nothing(
+    (host, swap) => simulate(except: losses, replay: faults, () => host.close(swap))
+  )
 }
 
 // ## Replaced tokens
