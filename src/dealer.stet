@@ -205,6 +205,7 @@ fn Table.place(edit self, maker: Int, edit tried: Tried) -> Bool {
 
   tried.makers[maker] = true
   for envelope in 0..@room.size {
+    // A search that has failed so far has changed no share, and only added to what's been tried.
     invariant identical(self, old self)
     invariant tried.has_size(members) and tried.includes(old tried) and tried.makers[maker]
     invariant @is_exhausted(old tried, tried, maker, none)

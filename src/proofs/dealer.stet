@@ -199,6 +199,7 @@ proof fn too_much_has_no_deal(group: [Int], sent: [Size], cap: Int, shares: [Lis
     prove every envelope in 0..sent.size {
       in_envelope(shares, group, envelope) <= can_take(envelope, group, sent, cap)
     } by {
+      // The group's blocks are only some of those in the envelope.
       prove in_envelope(shares, group, envelope) <= received(shares, envelope)
     }
 
