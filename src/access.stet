@@ -85,12 +85,20 @@ pub fn account_id(caller: SignedIn<Login>) -> Int { caller.id.account_id }
 pub type Cap = Int where it >= 1
 
 // A swap is open until it has a `closed_at`.
-pub data Swap is Row { id: Id<Swap>, host_id: Int, name: Text, cap: Cap, closed_at: Moment? }
+pub data Swap is Row {
+  id: Id<Swap>,
+  host_id: Int,
+  name: Text,
+  cap: Cap,
+  check_in: Bool,
+  closed_at: Moment?,
+}
+
 pub Swap is Json { writes_null = true }
 
 Swap is tables.Shared {
   name = "swap"
-  fixed = ["host_id"]
+  fixed = ["host_id", "check_in"]
 }
 
 pub Swap is row_ids.Table {
@@ -162,7 +170,13 @@ Members is tables.Shared {
   fixed = ["swap_id", "account_id"]
 }
 
-pub data Member is Json, Row { id: Int, name: Text, blocks_sent: Int }
+pub data Member is Json, Row {
+  id: Int,
+  name: Text,
+  blocks_sent: Int,
+  blocks_expected: Int,
+  blocks_set_aside: Int,
+}
 
 fn Swap.members(self) -> sql.Writable<Members, sql.Everyone> {
   Members.rows().restrict_to("swap_id = {@id}")
@@ -175,7 +189,12 @@ fn Swap.has_member(self, edit tx: Tx, id: Int) -> Bool {
 fn Swap.named_members(self) -> sql.Rows<Member> {
   """
     select account.id, account.name,
-      (select count(*) from {@blocks()} where block.maker_id = account.id) as blocks_sent
+      (select count(*) from {@blocks_that_are(:arrived)} where block.maker_id = account.id)
+        as blocks_sent,
+      (select count(*) from {@blocks_that_are(:expected)} where block.maker_id = account.id)
+        as blocks_expected,
+      (select count(*) from {@blocks_that_are(:set_aside)} where block.maker_id = account.id)
+        as blocks_set_aside
     from {@members()} join {Accounts.rows()} on account.id = member.account_id
     """
 }
@@ -211,7 +230,12 @@ pub fn member_removal(writer: Writer, member_id: Int) -> sql.Statement {
 
 // ## Blocks
 
-pub data Block is Json, Row { id: Id<Block>, maker_id: Int, description: Text }
+// The host has a block that's set aside, but it goes back to its maker.
+pub type Status = expected | arrived | set_aside
+pub Status is Json
+pub Status is Row
+
+pub data Block is Json, Row { id: Id<Block>, maker_id: Int, description: Text, status: Status }
 
 Block is tables.Shared {
   name = "block"
@@ -225,6 +249,10 @@ pub Block is row_ids.Table {
 
 fn Swap.blocks(self) -> sql.Writable<Block, sql.Everyone> {
   Block.rows().restrict_to("swap_id = {@id}")
+}
+
+fn Swap.blocks_that_are(self, status: Status) -> sql.Rows<Block> {
+  @blocks().where("status = {status}").read_only()
 }
 
 // The host reaches all of a swap's blocks, and anyone else only their own.
@@ -274,9 +302,14 @@ pub fn closer(writer: Writer) -> Closer? {
   if writer.swap.is_closed() { none } else { Closer { swap: writer.swap } }
 }
 
+pub fn Closer.expects_blocks(self, edit tx: Tx) -> Bool {
+  tx.one<Int>("select maker_id from {@swap.blocks_that_are(:expected)} limit 1") is not none
+}
+
+// Only arrived blocks count as sent.
 pub fn Closer.batches(self, edit tx: Tx) -> List<Batch> {
   tx.all<Batch>("""
-    select maker_id, array_agg(id order by id) as block_ids from {@swap.blocks()}
+    select maker_id, array_agg(id order by id) as block_ids from {@swap.blocks_that_are(:arrived)}
     group by maker_id order by maker_id
     """)
 }
@@ -294,6 +327,7 @@ pub fn Closer.close(self, edit tx: Tx, allocations: [Allocation]) -> Swap {
 pub data DealtBlock is Json, Row {
   id: Int,
   description: Text,
+  status: Status,
   maker_id: Int,
   maker_name: Text,
   recipient_id: Int,
@@ -315,8 +349,8 @@ pub fn dealt(reader: Reader) -> Dealt {
   Dealt {
     members: swap.named_members(),
     blocks: """
-      select block.id, block.description, block.maker_id, account.name as maker_name,
-        allocation.recipient_id
+      select block.id, block.description, block.status, block.maker_id,
+        account.name as maker_name, allocation.recipient_id
       from {swap.allocations()}
       join {Block.rows()} on block.id = allocation.block_id
       join {Accounts.rows()} on account.id = block.maker_id

@@ -4,7 +4,7 @@ import server/db { Page, Tx }
 import server/http { Created, SignedIn }
 import server/owned
 import server/verbs { Verbs }
-import ./access { Block, Login, Reader }
+import ./access { Block, Login, Reader, Status }
 
 pub fn add_routes(edit router: http.Router<Login>) {
   // The largest batch fits, even if JSON takes 12 bytes to escape each of its characters.
@@ -30,9 +30,10 @@ fn register_blocks(
 ) -> Created<Registered> {
   writer = access.lock_swap(caller, edit tx, swap_id)
   own = access.own_blocks(writer, edit tx)
+  status: Status = if writer.swap.check_in { :expected } else { :arrived }
   blocks = tx.execute_all<Block>("""
-    insert into {own} (swap_id, maker_id, description)
-    select {writer.swap.id}, {writer.id}, description
+    insert into {own} (swap_id, maker_id, description, status)
+    select {writer.swap.id}, {writer.id}, description, {status}
     from unnest({batch.descriptions}::text[]) with ordinality as batch (description, place)
     order by place
     returning *

@@ -1,4 +1,5 @@
 // The route that closes a swap and deals out its blocks.
+import error
 import json { Json }
 import server/db { Tx }
 import server/http { SignedIn }
@@ -15,8 +16,10 @@ pub fn add_routes(edit router: http.Router<Login>) {
   })
 }
 
-fn close_swap(caller: SignedIn<Login>, edit tx: Tx, swap_id: Int) -> http.Response {
-  // An open swap is always dealt, and only with its own blocks and cap.
+data Terms is http.Query { without_expected: Bool = false }
+
+fn close_swap(caller: SignedIn<Login>, edit tx: Tx, swap_id: Int, terms: Terms) -> http.Response {
+  // Unless the request fails, an open swap is dealt, and only with its own blocks and cap.
   claim if succeeds {
     any access.closer(_) returned found { found is none or allocation.allocate called }
   }
@@ -25,6 +28,15 @@ fn close_swap(caller: SignedIn<Login>, edit tx: Tx, swap_id: Int) -> http.Respon
     any access.Closer.batches(reader, _) returned batches {
       given == batches and cap == reader.swap.cap
     }
+  }
+
+  // It waits for expected blocks exactly when the host hasn't said to go without them.
+  claim before allocation.allocate(_, _, _) {
+    terms.without_expected or access.Closer.expects_blocks returned false
+  }
+
+  claim before still_expected() {
+    not terms.without_expected and access.Closer.expects_blocks returned true
   }
 
   // A deal that's found is saved. Otherwise it's refused, with the makers that `allocate` named.
@@ -39,10 +51,15 @@ fn close_swap(caller: SignedIn<Login>, edit tx: Tx, swap_id: Int) -> http.Respon
 
   writer = access.lock_swap(caller, edit tx, swap_id)
   closer = access.closer(writer) else return http.json(200, json.encode(writer.swap))
+  if not terms.without_expected and closer.expects_blocks(edit tx) { fail still_expected() }
   match allocation.allocate(swap_id, closer.batches(edit tx), closer.swap.cap) {
     :dealt(allocations) => http.json(200, json.encode(closer.close(edit tx, allocations)))
     :impossible(maker_ids) => no_deal(maker_ids)
   }
+}
+
+fn still_expected() -> error.Error {
+  error.conflict("Some blocks are still expected.", code: "blocks_expected")
 }
 
 data NoDeal is Json { error: Literal, code: Literal, maker_ids: List<Int> }

@@ -144,5 +144,46 @@ pub Migrations is db.Schema {
     ),
     db_rules.on_update("member_is_never_edited", "member", "false"),
     db_rules.on_delete("swap_is_never_deleted", "swap", "false"),
+
+    // Checking in. The defaults are for the swaps and blocks that were there before it.
+    db.step("add_check_in", "alter table swap add column check_in boolean not null default false"),
+    db_rules.on_update("check_in_never_changes", "swap", "new.check_in = old.check_in"),
+    db.step(
+      "add_block_status",
+      """
+        alter table block add column status text not null default 'arrived'
+          constraint known_status check (status in ('expected', 'arrived', 'set_aside'))
+        """,
+    ),
+    db_rules.always(
+      "dealt_as_many_as_arrived",
+      "member",
+      """
+        (select count(*) from allocation
+          where swap_id = member.swap_id and recipient_id = member.account_id)
+        = (select count(*) from block join swap on swap.id = block.swap_id
+          where block.swap_id = member.swap_id and block.maker_id = member.account_id
+            and block.status = 'arrived' and swap.closed_at is not null)
+        """,
+    ),
+
+    // As a rule about each allocation, this would double the time of the largest close.
+    db_rules.always(
+      "only_arrived_is_dealt",
+      "swap",
+      """
+        closed_at is null or not exists (
+          select id from block where swap_id = swap.id and status <> 'arrived'
+          intersect select block_id from allocation where swap_id = swap.id)
+        """,
+    ),
+    db_rules.drop("dealt_exactly_when_closed"),
+
+    // No allocation refers to a block that wasn't dealt, so no foreign key keeps it.
+    db_rules.on_delete(
+      "block_leaves_open_swap",
+      "block",
+      "exists (select 1 from swap where id = old.swap_id and closed_at is null)",
+    ),
   ]
 }

@@ -60,15 +60,37 @@ test "an unfair deal is refused" {
   cases: List<(Text, List<Int>)> = [
     ("not_their_own", [2, 3, 3, 4, 4, 2]),
     ("within_cap", [3, 3, 4, 4, 2, 2]),
-    ("dealt_exactly_when_closed", [3, 4, 2, 4, 2]),
-    ("dealt_exactly_when_closed", []),
+    ("dealt_as_many_as_arrived", [3, 4, 2, 4, 2]),
+    ("dealt_as_many_as_arrived", []),
   ]
   (rule, recipients) = each(cases)
   expect is_refused_by(rule, [open_swap(), [deal_to(recipients), close()]])
 }
 
+fn add_block(id: Int, status: Str) -> sql.Statement {
+  "insert into block values ({id}, 1, {id / 10}, 'Star', {status})"
+}
+
+// Block 23 takes the place of 22, so every envelope's count is still right.
+test "a block that hasn't arrived, or is set aside, can't be dealt" {
+  status = each("expected", "set_aside")
+  dealt: sql.Statement = """
+    insert into allocation
+    values (21, 1, 2, 3), (23, 1, 2, 4), (31, 1, 3, 2), (32, 1, 3, 4), (41, 1, 4, 2), (42, 1, 4, 3)
+    """
+  expect refusal([open_swap(), [add_block(23, status)]]) is none
+  expect is_refused_by("only_arrived_is_dealt", [[dealt, close()]])
+  expect refusal([[fair_deal(), close()]]) is none
+  expect is_refused_by("block_leaves_open_swap", [["delete from block where id = 23"]])
+}
+
+test "a status is one of the three, and a swap's check_in never changes" {
+  expect is_refused_by("known_status", [open_swap(), [add_block(23, "lost")]])
+  expect is_refused_by("check_in_never_changes", [["update swap set check_in = true"]])
+}
+
 test "nothing is dealt in an open swap" {
-  expect is_refused_by("dealt_exactly_when_closed", [open_swap(), [fair_deal()]])
+  expect is_refused_by("dealt_as_many_as_arrived", [open_swap(), [fair_deal()]])
 }
 
 test "a closed swap can't be opened, added to or dealt again" {
@@ -143,7 +165,8 @@ test "a change that began before the close can't be committed after it" {
   cases: List<(Text, sql.Statement)> = [
     ("member_joins_open_swap", "insert into member values (1, 7)"),
     ("member_leaves_open_swap", "delete from member where account_id = 5"),
-    ("dealt_exactly_when_closed", "insert into block values (51, 1, 5, 'Late')"),
+    ("block_joins_open_swap", add_block(51, "arrived")),
+    ("block_joins_open_swap", add_block(51, "expected")),
   ]
   at = each(0..cases.size)
   expect refusal([open_swap()]) is none

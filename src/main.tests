@@ -2,6 +2,7 @@
 import json { Json }
 import keys { FakeKeys }
 import sim
+import sql
 import tasks
 import server/access_test { Customer }
 import server/db { Schema }
@@ -43,6 +44,11 @@ fn Quilter.add_swap(self, cap: Int, name: Str = "Stars") -> Reply {
   @client.post("/swaps", json.object().text("name", name).int("cap", cap).finish())
 }
 
+fn Quilter.add_check_in_swap(self, cap: Int) -> Reply {
+  body = json.object().text("name", "Stars").int("cap", cap).put("check_in", true).finish()
+  @client.post("/swaps", body)
+}
+
 fn Quilter.set_cap(self, swap: Int, cap: Int) -> Reply {
   @client.put("/swaps/{swap}/cap", json.object().int("cap", cap).finish())
 }
@@ -58,6 +64,18 @@ fn Quilter.register(self, swap: Int, descriptions: [Text]) -> Reply {
 }
 
 fn Quilter.blocks(self, swap: Int) -> Reply { @client.get("/swaps/{swap}/blocks") }
+
+fn Quilter.statuses(self, swap: Int) -> List<Text> {
+  json.decode<Listed<SentBlock>>(@blocks(swap).body).items.map(block => copy block.status)
+}
+
+data Counted is Json { id: Int, blocks_sent: Int, blocks_expected: Int, blocks_set_aside: Int }
+
+// How many of each member's blocks have arrived, are expected and are set aside.
+fn Quilter.counts(self, swap: Int) -> List<(Int, Int, Int)> {
+  members = json.decode<Listed<Counted>>(@client.get("/swaps/{swap}/members").body).items
+  members.map(member => (member.blocks_sent, member.blocks_expected, member.blocks_set_aside))
+}
 
 fn Quilter.withdraw(self, swap: Int, block: Int) -> Reply {
   @client.delete("/swaps/{swap}/blocks/{block}")
@@ -78,6 +96,14 @@ fn add_member(swap: Int, name: Str, count: Int) -> Quilter {
 
 fn Quilter.close(self, swap: Int) -> Reply { @client.post("/swaps/{swap}/close", "") }
 
+fn Quilter.close_without_expected(self, swap: Int) -> Reply {
+  @client.post("/swaps/{swap}/close?without_expected=true", "")
+}
+
+fn is_conflict(reply: Reply, code: Str) -> Bool {
+  reply.status() == 409 and reply.text_at("code") == code
+}
+
 fn Quilter.sees_open(self, swap: Int) -> Bool {
   @client.get("/swaps/{swap}").json_at("closed_at") == "null"
 }
@@ -85,9 +111,9 @@ fn Quilter.sees_open(self, swap: Int) -> Bool {
 data Gathering { swap: Int, host: Quilter, members: List<Quilter> }
 
 // An open swap, with a member for each count of blocks.
-fn gather(cap: Int, counts: [Int]) -> Gathering {
+fn gather(cap: Int, counts: [Int], check_in: Bool = false) -> Gathering {
   host = add_quilter("host")
-  swap = host.add_swap(cap).int_at("id")
+  swap = (if check_in { host.add_check_in_swap(cap) } else { host.add_swap(cap) }).int_at("id")
   var members = List<Quilter>()
   for at, count in counts { members.push(add_member(swap, "quilter{at}", count)) }
   Gathering { swap, host, members }
@@ -113,7 +139,8 @@ test "only staff hand out tokens, and a new token ends the last one" {
 test "a new swap is open, and has a name and a cap of at least 1" {
   with_server(() => {
     ann = add_quilter("ann")
-    expect ann.add_swap(2).body == `{"id":1,"host_id":2,"name":"Stars","cap":2,"closed_at":null}`
+    expect ann.add_swap(2).body
+      == `{"id":1,"host_id":2,"name":"Stars","cap":2,"check_in":false,"closed_at":null}`
     for cap in [0, -1] { expect ann.add_swap(cap).status() == 400 }
     for name in ["", "x".repeat(201), "a\0b"] { expect ann.add_swap(1, name).status() == 400 }
   })
@@ -295,7 +322,7 @@ test "nothing about a closed swap can be changed" {
 
 data Listed<T> { items: List<T> }
 Listed<T: Json> is Json
-data SentBlock is Json { id: Int, maker_id: Int, description: Text }
+data SentBlock is Json { id: Int, maker_id: Int, description: Text, status: Text }
 data Owner is Json { id: Int }
 data Packed is Json { member: Owner, blocks: List<SentBlock> }
 
@@ -349,6 +376,67 @@ test "uneven batches are dealt fairly, with the host taking part, and swaps don'
 
     for closed in [swap, other] { expect host.close(closed).status() == 200 }
     for closed in [swap, other] { expect_fair_envelopes(host, closed) }
+  })
+}
+
+// ## Checking in
+
+test "blocks start as expected in a check-in swap, and otherwise as arrived" {
+  check_in = each(false, true)
+  with_server(() => {
+    Gathering { swap, host, members } = gather(1, [1, 0], check_in)
+    status = if check_in { "expected" } else { "arrived" }
+    expect members[0].register(swap, ["Star"]).text_at("blocks.0.status") == status
+    expect host.statuses(swap) == [status, status]
+    expect host.counts(swap) == [if check_in { (0, 2, 0) } else { (2, 0, 0) }, (0, 0, 0)]
+
+    expect host.client.put("/swaps/{swap}/cap", `{"cap":2,"check_in":true}`).status() == 400
+    expect host.set_cap(swap, 2).json_at("check_in") == "{check_in}"
+    expect host.client.get("/swaps/{swap}").json_at("check_in") == "{check_in}"
+    expect host.client.get("/swaps").json_at("items.0.check_in") == "{check_in}"
+  })
+}
+
+test "closing waits for expected blocks, unless the host says to go without" {
+  with_server(() => {
+    Gathering { swap, host, members } = gather(1, [1, 1], check_in: true)
+    expect is_conflict(host.close(swap), "blocks_expected")
+    path = "/swaps/{swap}/close?without_expected"
+    expect is_conflict(host.client.post("{path}=false", ""), "blocks_expected")
+    expect host.client.post("{path}=perhaps", "").status() == 400
+    expect members[0].close(swap).status() == 403
+    expect members[0].close_without_expected(swap).status() == 403 and host.sees_open(swap)
+
+    closed = host.close_without_expected(swap)
+    expect closed.status() == 200 and stored_allocations().is_empty()
+    for again in [host.close(swap), host.close_without_expected(swap)] {
+      expect again.status() == 200 and again.body == closed.body
+    }
+  })
+}
+
+test "swaps from before check-in have every block arrived, and a closed one keeps its deal" {
+  old_steps = database.Migrations.steps[..22]
+  old_rows: Sql = """
+    insert into account (name, role) values ('ann', 'quilter'), ('bo', 'quilter');
+    insert into swap (host_id, name, cap) values (1, 'Closed', 1), (1, 'Open', 1);
+    insert into member values (1, 2), (1, 3), (2, 2), (2, 3);
+    insert into block (swap_id, maker_id, description)
+    values (1, 2, 'Star'), (1, 3, 'Star'), (2, 2, 'Star'), (2, 3, 'Star')
+    """
+  old_deal: Sql = """
+    with dealt as (insert into allocation values (1, 1, 2, 3), (2, 1, 3, 2))
+    update swap set closed_at = now() where id = 1
+    """
+  test_db.run(main, old_steps, inserts: [old_rows, old_deal], () => {
+    host = Quilter { id: 1, client: admin() }
+    expect host.client.get("/swaps/1/envelopes/2").int_at("blocks.0.id") == 2
+    for swap in [1, 2] {
+      expect host.sees_open(swap) == (swap == 2)
+      expect host.statuses(swap) == ["arrived", "arrived"]
+      expect host.close(swap).json_at("check_in") == "false"
+      expect_fair_envelopes(host, swap)
+    }
   })
 }
 

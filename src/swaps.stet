@@ -15,13 +15,13 @@ pub fn add_routes(edit router: http.Router<Login>) {
 }
 
 type Name = Text where 1 <= it.char_count() <= 200
-data NewSwap is Json { name: Name, cap: Cap }
+data NewSwap is Json { name: Name, cap: Cap, check_in: Bool = false }
 
 fn add_swap(caller: SignedIn<Login>, edit tx: Tx, new: NewSwap) -> Created<Swap> {
   hosted = access.hosted_swaps(caller, edit tx)
   Created(row.required(tx.execute_one<Swap>("""
-    insert into {hosted} (host_id, name, cap)
-    values ({access.account_id(caller)}, {new.name}, {new.cap})
+    insert into {hosted} (host_id, name, cap, check_in)
+    values ({access.account_id(caller)}, {new.name}, {new.cap}, {new.check_in})
     returning *
     """)))
 }
