@@ -274,6 +274,14 @@ pub fn own_blocks(writer: Writer, edit tx: Tx) -> sql.Writable<Block, sql.Everyo
   writer.swap.blocks().restrict_to("maker_id = {writer.id}")
 }
 
+pub fn blocks_to_check_in(writer: Writer) -> sql.Writable<Block, sql.Everyone> {
+  claim succeeds == (writer.id == writer.swap.host_id and writer.swap.closed_at is none)
+
+  writer.swap.check_host(writer.id)
+  writer.swap.check_open()
+  writer.swap.blocks()
+}
+
 pub fn block_withdrawal(writer: Writer, block_id: Int) -> sql.Statement {
   claim succeeds == (writer.swap.closed_at is none)
 

@@ -1,4 +1,5 @@
 // The routes for the blocks that members send in.
+import error
 import json { Json }
 import server/db { Page, Tx }
 import server/http { Created, SignedIn }
@@ -14,6 +15,7 @@ pub fn add_routes(edit router: http.Router<Login>) {
 
   router.query("GET /swaps/:swap_id/blocks", list_blocks)
   router.change("DELETE /swaps/:swap_id/blocks/:block_id", withdraw_block)
+  router.change("POST /swaps/:swap_id/check-in", check_in)
 }
 
 type Description = Text where 1 <= it.char_count() <= 200
@@ -52,4 +54,22 @@ fn list_blocks(reader: Reader, edit tx: Tx, paging: owned.Wanted<1000>) -> Page<
 fn withdraw_block(caller: SignedIn<Login>, edit tx: Tx, swap_id: Int, block_id: Int) {
   writer = access.lock_swap(caller, edit tx, swap_id)
   tx.must_change(access.block_withdrawal(writer, block_id))
+}
+
+type BlockIds = List<Int> where 1 <= it.size <= 1000
+
+data CheckIn is Json { block_ids: BlockIds, status: Status }
+data CheckedIn is Json { blocks: List<Block> }
+
+fn check_in(caller: SignedIn<Login>, edit tx: Tx, swap_id: Int, mail: CheckIn) -> CheckedIn {
+  writer = access.lock_swap(caller, edit tx, swap_id)
+  blocks = tx.execute_all<Block>("""
+    update {access.blocks_to_check_in(writer)} set status = {mail.status}
+    where id = any({mail.block_ids})
+    returning *
+    """)
+
+  // Failing rolls back the blocks that were found.
+  if blocks.size != Set.of(mail.block_ids).size { fail error.not_found() }
+  CheckedIn { blocks: blocks.sorted_by(block => block.id) }
 }

@@ -185,5 +185,19 @@ pub Migrations is db.Schema {
       "block",
       "exists (select 1 from swap where id = old.swap_id and closed_at is null)",
     ),
+    db_rules.on_update(
+      "only_status_is_edited",
+      "block",
+      """
+        (new.id, new.swap_id, new.maker_id, new.description)
+          = (old.id, old.swap_id, old.maker_id, old.description)
+        """,
+    ),
+    db_rules.on_update(
+      "block_changes_in_open_swap",
+      "block",
+      "exists (select 1 from swap where id = new.swap_id and closed_at is null)",
+    ),
+    db_rules.drop("block_is_never_edited"),
   ]
 }

@@ -71,6 +71,10 @@ fn add_block(id: Int, status: Str) -> sql.Statement {
   "insert into block values ({id}, 1, {id / 10}, 'Star', {status})"
 }
 
+fn set_status(id: Int, status: Str) -> sql.Statement {
+  "update block set status = {status} where id = {id}"
+}
+
 // Block 23 takes the place of 22, so every envelope's count is still right.
 test "a block that hasn't arrived, or is set aside, can't be dealt" {
   status = each("expected", "set_aside")
@@ -82,6 +86,19 @@ test "a block that hasn't arrived, or is set aside, can't be dealt" {
   expect is_refused_by("only_arrived_is_dealt", [[dealt, close()]])
   expect refusal([[fair_deal(), close()]]) is none
   expect is_refused_by("block_leaves_open_swap", [["delete from block where id = 23"]])
+}
+
+test "only a block's status can be edited, and only while its swap is open" {
+  expect refusal([open_swap(), [add_block(51, "arrived")]]) is none
+  edits: List<sql.Statement> = [
+    "update block set description = 'Other' where id = 51",
+    "update block set maker_id = 6 where id = 51",
+    "update block set id = 52 where id = 51",
+  ]
+  for statement in edits { expect is_refused_by("only_status_is_edited", [[statement]]) }
+
+  expect refusal([[set_status(51, "expected")], [fair_deal(), close()]]) is none
+  expect is_refused_by("block_changes_in_open_swap", [[set_status(51, "set_aside")]])
 }
 
 test "a status is one of the three, and a swap's check_in never changes" {
@@ -96,7 +113,7 @@ test "nothing is dealt in an open swap" {
 test "a closed swap can't be opened, added to or dealt again" {
   cases: List<(Text, List<sql.Statement>)> = [
     ("closed_swap_is_final", ["update swap set cap = 2"]),
-    ("block_is_never_edited", ["update block set description = 'Other'"]),
+    ("only_status_is_edited", ["update block set description = 'Other'"]),
     ("allocation_is_never_edited", ["update allocation set recipient_id = recipient_id"]),
     ("allocation_is_never_deleted", ["delete from allocation", fair_deal()]),
     (
@@ -167,9 +184,11 @@ test "a change that began before the close can't be committed after it" {
     ("member_leaves_open_swap", "delete from member where account_id = 5"),
     ("block_joins_open_swap", add_block(51, "arrived")),
     ("block_joins_open_swap", add_block(51, "expected")),
+    ("block_changes_in_open_swap", set_status(61, "set_aside")),
+    ("block_leaves_open_swap", "delete from block where id = 61"),
   ]
   at = each(0..cases.size)
-  expect refusal([open_swap()]) is none
+  expect refusal([open_swap(), [add_block(61, "expected")]]) is none
   refusals = test_db.connect(db.all_read_committed(), connection => {
     with db.Pool = db.new_pool(), db.Db = connection {
       tasks.map([true, false], is_late => {

@@ -65,6 +65,15 @@ fn Quilter.register(self, swap: Int, descriptions: [Text]) -> Reply {
 
 fn Quilter.blocks(self, swap: Int) -> Reply { @client.get("/swaps/{swap}/blocks") }
 
+fn Quilter.block_ids(self, swap: Int) -> List<Int> {
+  json.decode<Listed<SentBlock>>(@blocks(swap).body).items.map(block => block.id)
+}
+
+fn Quilter.check_in(self, swap: Int, block_ids: [Int], status: Str) -> Reply {
+  body = json.object().put("block_ids", block_ids).text("status", status).finish()
+  @client.post("/swaps/{swap}/check-in", body)
+}
+
 fn Quilter.statuses(self, swap: Int) -> List<Text> {
   json.decode<Listed<SentBlock>>(@blocks(swap).body).items.map(block => copy block.status)
 }
@@ -232,11 +241,18 @@ test "only its maker and the host see or withdraw a block" {
 test "two batches at once can't take a member past their quota" {
   set_time_limit(120s)
   with_server(() => {
-    swap = add_quilter("host").add_swap(1).int_at("id")
+    host = add_quilter("host")
+    swap = host.add_swap(1).int_at("id")
     ann = add_member(swap, "ann", 998)
     statuses = tasks.map_index(2, _ => ann.register(swap, batch("ann", 2)).status())
     expect statuses.sorted() == [201, 409]
     expect ann.register(swap, ["Star"]).contains("at most 1,000 blocks")
+
+    // The quota counts every block.
+    for status in ["expected", "set_aside"] {
+      expect host.check_in(swap, ann.block_ids(swap)[..2], status).status() == 200
+      expect ann.register(swap, ["Star"]).contains("at most 1,000 blocks")
+    }
   })
 }
 
@@ -311,6 +327,8 @@ test "nothing about a closed swap can be changed" {
       ann.register(swap, ["Late"]),
       ann.withdraw(swap, block),
       host.withdraw(swap, block),
+      host.check_in(swap, [block], "arrived"),
+      host.check_in(swap, [block], "set_aside"),
     ]
     for reply in replies {
       expect reply.status() == 409 and reply.text_at("code") == "swap_closed"
@@ -394,6 +412,52 @@ test "blocks start as expected in a check-in swap, and otherwise as arrived" {
     expect host.set_cap(swap, 2).json_at("check_in") == "{check_in}"
     expect host.client.get("/swaps/{swap}").json_at("check_in") == "{check_in}"
     expect host.client.get("/swaps").json_at("items.0.check_in") == "{check_in}"
+  })
+}
+
+test "only the host checks blocks in, all of them or none" {
+  with_server(() => {
+    Gathering { swap, host, members } = gather(1, [2], check_in: true)
+    (ann, other) = (members[0], host.add_check_in_swap(1).int_at("id"))
+    _ = ann.join(other)
+    elsewhere = ann.register(other, ["Basket"]).int_at("blocks.0.id")
+    (first, second) = (ann.block_ids(swap)[0], ann.block_ids(swap)[1])
+
+    for caller in [ann, add_quilter("stranger")] {
+      refused = caller.check_in(swap, [first], "arrived")
+      expect refused.status() == 403 and refused.text_at("code") == "not_host"
+    }
+
+    expect host.check_in(swap, [first, elsewhere], "arrived").status() == 404
+    expect host.check_in(swap, [first, first, -1], "arrived").status() == 404
+    expect host.check_in(99, [first], "arrived").status() == 404
+    expect host.check_in(swap, [], "arrived").status() == 400
+    expect host.check_in(swap, List.filled(1001, first), "arrived").status() == 400
+    expect host.check_in(swap, [first], "lost").status() == 400
+    expect host.statuses(swap) == ["expected", "expected"] and host.statuses(other) == ["expected"]
+
+    for _ in 0..2 {
+      marked = host.check_in(swap, [second, first, second], "arrived")
+      expect marked.status() == 200
+        and marked.json_at("blocks") == ann.blocks(swap).json_at("items")
+      expect ann.statuses(swap) == ["arrived", "arrived"]
+    }
+
+    expect host.check_in(swap, List.filled(1000, first), "set_aside").int_at("blocks.size") == 1
+    expect ann.statuses(swap) == ["set_aside", "arrived"]
+  })
+}
+
+test "checked-in blocks come back in id order, whoever made them" {
+  with_server(() => {
+    Gathering { swap, host, members } = gather(1, [1, 1])
+    _ = members[0].register(swap, ["Late"])
+    ids = host.block_ids(swap)
+    marked = host.check_in(swap, ids.reversed(), "expected")
+    expect [0, 1, 2].map(at => marked.int_at("blocks.{at}.id")) == [ids[0], ids[2], ids[1]]
+
+    // This swap was made without check-in, and still waits for them.
+    expect is_conflict(host.close(swap), "blocks_expected")
   })
 }
 
@@ -681,11 +745,12 @@ test "a stolen staff token can't get itself a new one once it's been replaced" {
 }
 
 table valid_body(pattern: Str) -> Str {
-  "/accounts"              => `{"name":"New","role":"staff"}`
-  "/swaps"                 => `{"name":"New","cap":1}`
-  "/swaps/:swap_id/cap"    => `{"cap":2}`
-  "/swaps/:swap_id/blocks" => `{"descriptions":["New"]}`
-  else                     => `{        }`
+  "/accounts"                => `{"name":"New","role":"staff"}`
+  "/swaps"                   => `{"name":"New","cap":1}`
+  "/swaps/:swap_id/cap"      => `{"cap":2}`
+  "/swaps/:swap_id/blocks"   => `{"descriptions":["New"]}`
+  "/swaps/:swap_id/check-in" => `{"block_ids":[1],"status":"set_aside"}`
+  else                       => `{        }`
 }
 
 test "no route makes a change whose token was replaced on the way" {
@@ -821,6 +886,7 @@ fn set_up_guild(name: Str) -> Customer {
 
   _ = host.set_cap(open, 3)
   spare = members[0].register(open, ["{name}'s spare"]).int_at("blocks.0.id")
+  _ = host.check_in(open, [spare], "expected")
   _ = members[0].withdraw(open, spare)
   _ = host.close(closed)
   _ = host.client.get("/swaps/{closed}/envelopes/{members[0].id}")
@@ -831,6 +897,7 @@ fn set_up_guild(name: Str) -> Customer {
     staff_only: ["/accounts/*"],
     refused: [
       (one.client, "/swaps/:swap_id/cap"),
+      (one.client, "/swaps/:swap_id/check-in"),
       (one.client, "/swaps/:swap_id/close"),
       (one.client, "/swaps/:swap_id/envelopes/*"),
     ],
@@ -885,6 +952,7 @@ test "only its maker and the host can tell what a block is, even once it's dealt
     block = added.int_at("blocks.0.id")
     for outsider in outsiders {
       _ = outsider.put("/swaps/{swap}/cap", `{"cap":2}`)
+      _ = Quilter { id: 0, client: outsider }.check_in(swap, [block], "arrived")
       _ = outsider.delete("/swaps/{swap}/blocks/{block}")
       _ = outsider.delete("/swaps/{swap}/members/{ann.id}")
     }
