@@ -341,7 +341,11 @@ pub data DealtBlock is Json, Row {
   recipient_id: Int,
 }
 
-pub data Dealt { members: sql.Rows<Member>, blocks: sql.Rows<DealtBlock> }
+pub data Dealt {
+  members: sql.Rows<Member>,
+  blocks: sql.Rows<DealtBlock>,
+  returned: sql.Rows<Block>,
+}
 
 pub fn dealt(reader: Reader) -> Dealt {
   claim succeeds == (reader.id == reader.swap.host_id and reader.swap.closed_at is not none)
@@ -363,5 +367,6 @@ pub fn dealt(reader: Reader) -> Dealt {
       join {Block.rows()} on block.id = allocation.block_id
       join {Accounts.rows()} on account.id = block.maker_id
       """,
+    returned: swap.blocks_that_are(:set_aside),
   }
 }

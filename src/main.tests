@@ -342,12 +342,20 @@ data Listed<T> { items: List<T> }
 Listed<T: Json> is Json
 data SentBlock is Json { id: Int, maker_id: Int, description: Text, status: Text }
 data Owner is Json { id: Int }
-data Packed is Json { member: Owner, blocks: List<SentBlock> }
+data Packed is Json { member: Owner, blocks: List<SentBlock>, returned: List<SentBlock> }
+
+// The ids of each envelope's dealt blocks, and of its returned ones.
+fn Quilter.envelopes(self, swap: Int) -> List<(List<Int>, List<Int>)> {
+  packed = json.decode<Listed<Packed>>(@client.get("/swaps/{swap}/envelopes").body).items
+  packed.map(one => (one.blocks.map(block => block.id), one.returned.map(block => block.id)))
+}
 
 // Holds what the host is told against what the members registered, by the spec's own words.
 fn expect_fair_envelopes(host: Quilter, swap: Int) {
   cap = host.client.get("/swaps/{swap}").int_at("cap")
-  sent = json.decode<Listed<SentBlock>>(host.blocks(swap).body).items
+  registered = json.decode<Listed<SentBlock>>(host.blocks(swap).body).items
+  sent = registered.filter(block => block.status == "arrived")
+  set_aside = registered.filter(block => block.status == "set_aside")
   envelopes = json.decode<Listed<Packed>>(host.client.get("/swaps/{swap}/envelopes").body).items
   dealt = envelopes.flat_map(envelope => envelope.blocks)
   expect dealt.sorted_by(block => (block.maker_id, block.id)) == sent
@@ -356,6 +364,7 @@ fn expect_fair_envelopes(host: Quilter, swap: Int) {
     expect makers.size == sent.count(block => block.maker_id == envelope.member.id)
     expect not makers.has(envelope.member.id)
     expect makers.all(maker => makers.count(other => other == maker) <= cap)
+    expect envelope.returned == set_aside.filter(block => block.maker_id == envelope.member.id)
   }
 }
 
@@ -476,6 +485,54 @@ test "closing waits for expected blocks, unless the host says to go without" {
     for again in [host.close(swap), host.close_without_expected(swap)] {
       expect again.status() == 200 and again.body == closed.body
     }
+  })
+}
+
+test "arrived blocks are dealt, set-aside ones go back, and expected ones are in no envelope" {
+  with_server(() => {
+    Gathering { swap, host, members } = gather(1, [4, 1, 1, 1], check_in: true)
+    ids = host.block_ids(swap)
+    _ = host.check_in(swap, [ids[1], ids[4]], "arrived")
+    for at in [3, 5, 0] { _ = host.check_in(swap, [ids[at]], "set_aside") }
+
+    // What's set aside in another swap stays out of these envelopes.
+    other = host.add_swap(1).int_at("id")
+    _ = (members[0].join(other), members[0].register(other, ["Basket"]))
+    expect host.check_in(other, host.block_ids(other), "set_aside").status() == 200
+
+    expect host.close_without_expected(swap).status() == 200
+    expect host.envelopes(swap)
+      == [([ids[4]], [ids[0], ids[3]]), ([ids[1]], []), ([], [ids[5]]), ([], [])]
+    expect host.client.get("/swaps/{swap}/envelopes/{members[2].id}").int_at("returned.0.id")
+      == ids[5]
+    expect_fair_envelopes(host, swap)
+  })
+}
+
+// If the check-in lands first, the close deals without those blocks, or waits for them.
+test "a check-in that races a close is wholly before it, or refused" {
+  set_time_limit(120s)
+  (status, closing_at) = (each("set_aside", "expected"), each(0, 1))
+  with_server(() => {
+    // Any other host's changes already take turns, by the lock on their account.
+    host = Quilter { id: 1, client: admin() }
+    swap = host.add_swap(1).int_at("id")
+    late = ["ann", "bo", "cy"].map(name => add_member(swap, name, 2).block_ids(swap)[1])
+    replies = simulate(only: [], () => tasks.map_index(2, at => {
+      if at == closing_at { host.close(swap) } else { host.check_in(swap, late, status) }
+    }))
+
+    (closed, marked) = (replies[closing_at], replies[1 - closing_at])
+    if marked.status() != 200 {
+      expect is_conflict(marked, "swap_closed") and host.counts(swap) == List.filled(3, (2, 0, 0))
+    } else if status == "expected" {
+      expect is_conflict(closed, "blocks_expected") and host.sees_open(swap)
+      return
+    }
+
+    expect closed.status() == 200
+    expect stored_allocations().size == if marked.status() == 200 { 3 } else { 6 }
+    expect_fair_envelopes(host, swap)
   })
 }
 
