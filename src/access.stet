@@ -218,13 +218,16 @@ pub fn own_membership(writer: Writer) -> sql.Writable<Members, sql.Everyone> {
 }
 
 // A member may leave, and the host may remove anyone. Their blocks go with them.
-pub fn member_removal(writer: Writer, member_id: Int) -> sql.Statement {
+pub fn member_removal(writer: Writer, edit tx: Tx, member_id: Int) -> sql.Statement {
+  spec is_host = writer.id == writer.swap.host_id
   claim succeeds
-    == ((writer.id == member_id or writer.id == writer.swap.host_id)
-      and writer.swap.closed_at is none)
+    == ((writer.id == member_id or is_host)
+      and writer.swap.closed_at is none
+      and (is_host or not writer.swap.check_in or is_any_held returned false))
 
   if member_id != writer.id { writer.swap.check_host(writer.id) }
   writer.swap.check_open()
+  writer.check_not_held(edit tx, writer.swap.blocks().where("maker_id = {member_id}"))
   "delete from {writer.swap.members()} where account_id = {member_id}"
 }
 
@@ -282,11 +285,27 @@ pub fn blocks_to_check_in(writer: Writer) -> sql.Writable<Block, sql.Everyone> {
   writer.swap.blocks()
 }
 
-pub fn block_withdrawal(writer: Writer, block_id: Int) -> sql.Statement {
-  claim succeeds == (writer.swap.closed_at is none)
+fn is_any_held(edit tx: Tx, blocks: sql.Writable<Block, sql.Everyone>) -> Bool {
+  tx.one<Int>("select maker_id from {blocks} where status <> 'expected' limit 1") is not none
+}
+
+// In a check-in swap, only the host may remove a block that's arrived or set aside.
+fn Writer.check_not_held(self, edit tx: Tx, blocks: sql.Writable<Block, sql.Everyone>) {
+  if @swap.check_in and @id != @swap.host_id and is_any_held(edit tx, blocks) {
+    fail error.conflict("The host already has those blocks.", code: "blocks_held")
+  }
+}
+
+pub fn block_withdrawal(writer: Writer, edit tx: Tx, block_id: Int) -> sql.Statement {
+  spec is_host = writer.id == writer.swap.host_id
+  claim succeeds
+    == (writer.swap.closed_at is none
+      and (is_host or not writer.swap.check_in or is_any_held returned false))
 
   writer.swap.check_open()
-  "delete from {writer.swap.blocks_for(writer.id)} where id = {block_id}"
+  blocks = writer.swap.blocks_for(writer.id)
+  writer.check_not_held(edit tx, blocks.where("id = {block_id}"))
+  "delete from {blocks} where id = {block_id}"
 }
 
 // ## Allocations

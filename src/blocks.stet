@@ -53,7 +53,8 @@ fn list_blocks(reader: Reader, edit tx: Tx, paging: owned.Wanted<1000>) -> Page<
 
 fn withdraw_block(caller: SignedIn<Login>, edit tx: Tx, swap_id: Int, block_id: Int) {
   writer = access.lock_swap(caller, edit tx, swap_id)
-  tx.must_change(access.block_withdrawal(writer, block_id))
+  withdrawal = access.block_withdrawal(writer, edit tx, block_id)
+  tx.must_change(withdrawal)
 }
 
 type BlockIds = List<Int> where 1 <= it.size <= 1000

@@ -314,8 +314,10 @@ test "a swap with no blocks closes, and one with a single maker doesn't" {
 }
 
 test "nothing about a closed swap can be changed" {
+  check_in = each(false, true)
   with_server(() => {
-    Gathering { swap, host, members } = gather(1, [1, 1, 0])
+    Gathering { swap, host, members } = gather(1, [1, 1, 0], check_in)
+    _ = host.check_in(swap, host.block_ids(swap), "arrived")
     (ann, idle) = (members[0], members[2])
     block = ann.blocks(swap).int_at("items.0.id")
     expect host.close(swap).status() == 200
@@ -324,6 +326,7 @@ test "nothing about a closed swap can be changed" {
       host.join(swap),
       host.remove(swap, ann),
       idle.remove(swap, idle),
+      ann.remove(swap, ann),
       ann.register(swap, ["Late"]),
       ann.withdraw(swap, block),
       host.withdraw(swap, block),
@@ -467,6 +470,70 @@ test "checked-in blocks come back in id order, whoever made them" {
 
     // This swap was made without check-in, and still waits for them.
     expect is_conflict(host.close(swap), "blocks_expected")
+  })
+}
+
+// Ann, the first member, has a block that's arrived, one that's set aside and one that's expected.
+fn gather_each_status(check_in: Bool) -> Gathering {
+  gathered = gather(1, [3, 1], check_in)
+  (swap, host) = (gathered.swap, gathered.host)
+  ids = gathered.members[0].block_ids(swap)
+  for at, status in ["arrived", "set_aside", "expected"] {
+    expect host.check_in(swap, [ids[at]], status).status() == 200
+  }
+
+  expect host.counts(swap)[0] == (1, 1, 1)
+  gathered
+}
+
+test "in a check-in swap, a maker can't withdraw or leave with blocks that the host has" {
+  with_server(() => {
+    Gathering { swap, host, members } = gather_each_status(true)
+    (ann, bo, ids) = (members[0], members[1], members[0].block_ids(swap))
+    expect ann.withdraw(swap, ids[2]).status() == 204
+    expect bo.withdraw(swap, ids[0]).status() == 404 and bo.remove(swap, ann).status() == 403
+    expect bo.remove(swap, bo).status() == 204
+    for held in ids[..2] {
+      expect is_conflict(ann.withdraw(swap, held), "blocks_held")
+      expect is_conflict(ann.remove(swap, ann), "blocks_held")
+      expect host.check_in(swap, [held], "expected").status() == 200
+    }
+
+    expect host.counts(swap) == [(0, 2, 0)] and ann.remove(swap, ann).status() == 204
+  })
+}
+
+test "the host removes any block or member, and so does its maker in a swap without check-in" {
+  (check_in, is_leaving) = (each(false, true), each(false, true))
+  with_server(() => {
+    Gathering { swap, host, members } = gather_each_status(check_in)
+    ann = members[0]
+    caller = if check_in { host } else { ann }
+    if is_leaving {
+      expect caller.remove(swap, ann).status() == 204
+    } else {
+      for id in ann.block_ids(swap) { expect caller.withdraw(swap, id).status() == 204 }
+    }
+
+    expect host.block_ids(swap) == members[1].block_ids(swap)
+  })
+}
+
+test "a block is never both checked in and taken away by its maker" {
+  (is_leaving, marking_at) = (each(false, true), each(0, 1))
+  with_server(() => {
+    Gathering { swap, host, members } = gather(1, [1], check_in: true)
+    (ann, block) = (members[0], host.block_ids(swap)[0])
+    statuses = simulate(only: [], () => tasks.map_index(2, at => {
+      if at == marking_at { return host.check_in(swap, [block], "arrived").status() }
+      (if is_leaving { ann.remove(swap, ann) } else { ann.withdraw(swap, block) }).status()
+    }))
+
+    expect (statuses[marking_at], statuses[1 - marking_at], host.statuses(swap).size) is (
+      200,
+      409,
+      1,
+    ) | (404, 204, 0)
   })
 }
 

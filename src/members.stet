@@ -27,5 +27,6 @@ fn list_members(reader: Reader, edit tx: Tx, paging: owned.Wanted<500>) -> Page<
 
 fn remove_member(caller: SignedIn<Login>, edit tx: Tx, swap_id: Int, member_id: Int) {
   writer = access.lock_swap(caller, edit tx, swap_id)
-  tx.must_change(access.member_removal(writer, member_id))
+  removal = access.member_removal(writer, edit tx, member_id)
+  tx.must_change(removal)
 }
