@@ -113,7 +113,7 @@ pub fn deal(sent: [Size], cap: Int) -> Outcome {
 }
 
 // A large batch needs a place in most of the envelopes, so it goes before they fill.
-fn largest_first(sent: [Size]) -> List<Int> {
+pub fn largest_first(sent: [Size]) -> List<Int> {
   claim every maker in result { 0 <= maker < sent.size }
   claim every maker in 0..sent.size { result.has(maker) }
   claim result.all_distinct(maker => maker)
