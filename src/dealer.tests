@@ -1,5 +1,6 @@
 import random
 import tasks
+import ./samples { large_swap }
 
 // ## A plain version, written from the spec's words
 
@@ -85,24 +86,6 @@ test "larger swaps get the right answer, on both sides of the least cap that wor
 }
 
 // ## Speed
-
-// Returns 1 to `most`, with each order of magnitude as likely as the next.
-fn any_scale(edit rng: random.Rng, most: Int) -> Int {
-  F64(most + 1).pow(rng.float()).to_int_clamped(1, most)
-}
-
-// Draws a swap that's near the quotas, whose members come in runs with batches of one size.
-fn large_swap(edit rng: random.Rng) -> List<Size> {
-  loop {
-    var sent = List<Size>()
-    while sent.size < 500 {
-      members = min(any_scale(edit rng, 500), 500 - sent.size)
-      sent.grow_by(members, Size(any_scale(edit rng, 1000)))
-    }
-
-    if 40_000 <= sent.sum(count => Int(count)) <= 50_000 { return sent }
-  }
-}
 
 // A close fails if it computes for 3 s, since the database then ends its transaction. The hardest
 // caps are those next to the least that works, so this closes in on that one.

@@ -47,3 +47,29 @@ pub fn least_cap(sent: [Size]) -> Int? {
 
   enough
 }
+
+// Returns how many of each member's blocks are left once the fewest are set aside for a deal to
+// exist. Each is taken from whoever has the most left, and from the last of them on a tie.
+//
+// Setting one more aside can spoil a deal, as when [2, 2] becomes [2, 1], so this can't be a binary
+// search. But it helps a group by one block at most, so there's no deal until as many have gone as
+// were left over.
+pub fn most_kept(sent: [Size], cap: Int) -> List<Size> {
+  require cap >= 1
+
+  var kept = copy sent
+  loop {
+    too_many = left_over(kept, cap)
+    if too_many == 0 { return kept }
+    for _ in 0..too_many { kept[last_largest(kept)] -= 1 }
+  }
+}
+
+fn last_largest(counts: [Size]) -> Int {
+  var found = 0
+  for member, count in counts {
+    if count >= counts[found] { found = member }
+  }
+
+  found
+}
