@@ -308,6 +308,35 @@ pub fn block_withdrawal(writer: Writer, edit tx: Tx, block_id: Int) -> sql.State
   "delete from {blocks} where id = {block_id}"
 }
 
+// Only arrived blocks count as sent. The close and its preview both read them here.
+fn Swap.batches(self, edit tx: Tx) -> List<Batch> {
+  tx.all<Batch>("""
+    select maker_id, array_agg(id order by id) as block_ids from {@blocks_that_are(:arrived)}
+    group by maker_id order by maker_id
+    """)
+}
+
+// How many of a member's blocks are still expected.
+pub data Awaited is Json, Row { member_id: Int, count: Int }
+
+pub data Mail { arrived: List<Batch>, awaited: List<Awaited> }
+
+pub fn mail(reader: Reader, edit tx: Tx) -> Mail {
+  claim (Swap.batches called)
+    == (reader.id == reader.swap.host_id and reader.swap.closed_at is none)
+  claim if succeeds { Swap.batches called }
+
+  swap = reader.swap
+  swap.check_host(reader.id)
+  swap.check_open()
+  arrived = swap.batches(edit tx)
+  awaited = tx.all<Awaited>("""
+    select maker_id as member_id, count(*) as count from {swap.blocks_that_are(:expected)}
+    group by maker_id order by maker_id
+    """)
+  Mail { arrived, awaited }
+}
+
 // ## Allocations
 
 type Allocations {}
@@ -333,13 +362,7 @@ pub fn Closer.expects_blocks(self, edit tx: Tx) -> Bool {
   tx.one<Int>("select maker_id from {@swap.blocks_that_are(:expected)} limit 1") is not none
 }
 
-// Only arrived blocks count as sent.
-pub fn Closer.batches(self, edit tx: Tx) -> List<Batch> {
-  tx.all<Batch>("""
-    select maker_id, array_agg(id order by id) as block_ids from {@swap.blocks_that_are(:arrived)}
-    group by maker_id order by maker_id
-    """)
-}
+pub fn Closer.batches(self, edit tx: Tx) -> List<Batch> { @swap.batches(edit tx) }
 
 pub fn Closer.close(self, edit tx: Tx, allocations: [Allocation]) -> Swap {
   _ = tx.insert_all(@swap.allocations(), allocations)

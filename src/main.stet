@@ -16,6 +16,7 @@ import ./closing
 import ./database
 import ./envelopes
 import ./members
+import ./preview
 import ./swaps
 import ./turns
 
@@ -43,6 +44,7 @@ fn add_routes(edit router: http.Router<Login>) {
   swaps.add_routes(edit router)
   members.add_routes(edit router)
   blocks.add_routes(edit router)
+  preview.add_routes(edit router)
   closing.add_routes(edit router)
   envelopes.add_routes(edit router)
   router.health("/healthz", () => true)
