@@ -761,6 +761,7 @@ test "if only one member's blocks have arrived, they're all surplus" {
 // These are positions in the list of people, and the first is the host.
 type Person = Int where 0 <= it <= 3
 type Few = Int where 1 <= it <= 3
+type Status = expected | arrived | set_aside
 
 type Action =
   | join(Person)
@@ -768,15 +769,32 @@ type Action =
   | register(Person, Few)
   | withdraw(Person, Person)  // The oldest of the second one's blocks.
   | set_cap(Person, Few)
-  | close(Person)
+  | check_in(Person, Person, Few, Status)  // Up to that many of the second one's oldest blocks.
+  | preview(Person)
+  | close(Person, Bool)  // Whether to go without the expected blocks.
 
 type Actions = List<Action> where it.size <= 12
 
-data ModelBlock { id: Int, maker: Int }
-data Model { cap: Int, members: Set<Int>, blocks: List<ModelBlock>, is_closed: Bool = false }
+data ModelBlock { id: Int, maker: Int, status: Status }
+
+data Model {
+  cap: Int,
+  check_in: Bool,
+  members: Set<Int> = Set(),
+  blocks: List<ModelBlock> = [],
+  is_closed: Bool = false,
+}
+
+fn Model.count(self, member: Int, status: Status) -> Int {
+  @blocks.count(block => block.maker == member and block.status == status)
+}
+
+fn Model.has_deal(self) -> Bool {
+  Model { ..copy self, blocks: @blocks.filter(block => block.status == :arrived) }.can_finish([])
+}
 
 // Tries every envelope for each block in turn. `dealt` has the recipients of the first blocks.
-fn Model.has_deal(self, dealt: [Int]) -> Bool {
+fn Model.can_finish(self, dealt: [Int]) -> Bool {
   if dealt.size == @blocks.size { return true }
   maker = @blocks[dealt.size].maker
   for owner in @members {
@@ -793,12 +811,43 @@ fn Model.has_deal(self, dealt: [Int]) -> Bool {
         and owner != maker
         and from_maker < @cap
         and held < @blocks.count(block => block.maker == owner)
-        and @has_deal(dealt + [owner]) {
+        and @can_finish(dealt + [owner]) {
       return true
     }
   }
 
   false
+}
+
+fn Model.preview(self, people: [Quilter]) -> Previewed {
+  members = @members.keys().sorted()
+  var left = copy self
+  while not left.has_deal() {
+    most = members.max_by(who => (left.count(who, :arrived), who)) else panic("someone sent some")
+    at = left.blocks.find_last_where(block => block.maker == most and block.status == :arrived)
+    left.blocks[at else panic("they have the most")].status = :set_aside
+  }
+
+  surplus = left.blocks.filter(block => not @blocks.has(block))
+  caps = List.filled_by(1 + @blocks.size, below => 1 + below)
+  Previewed {
+    has_deal: @has_deal(),
+    least_cap: caps.first_where(cap => Model { ..copy self, cap }.has_deal()),
+    waiting_for: members
+      .map(who => Waiting { member_id: people[who].id, count: @count(who, :expected) })
+      .filter(waiting => waiting.count > 0),
+    surplus: members
+      .map(who => Extra { member_id: people[who].id, block_ids: ids_of(surplus, who) })
+      .filter(extra => not extra.block_ids.is_empty()),
+  }
+}
+
+fn ids_of(blocks: [ModelBlock], maker: Int) -> List<Int> {
+  blocks.filter(block => block.maker == maker).map(block => block.id)
+}
+
+fn Model.is_held_from(self, who: Int, block: ModelBlock) -> Bool {
+  @check_in and who != 0 and block.status != :expected
 }
 
 // Sends the action, expects the status that the rules give it, and makes the same change here.
@@ -809,7 +858,9 @@ fn Model.act(edit self, action: Action, people: [Quilter], swap: Int) {
       if not @is_closed { @members.add(who) }
     }
     :remove(who, member) => {
-      status = @status(who == member or who == 0, if @members.has(member) { 204 } else { 404 })
+      is_held = @blocks.any(block => block.maker == member and @is_held_from(who, block))
+      if_open = if not @members.has(member) { 404 } else if is_held { 409 } else { 204 }
+      status = @status(who == member or who == 0, if_open)
       expect people[who].remove(swap, people[member]).status() == status
       if status == 204 {
         _ = @members.swap_remove(member)
@@ -820,15 +871,17 @@ fn Model.act(edit self, action: Action, people: [Quilter], swap: Int) {
       reply = people[who].register(swap, batch("a", count))
       expect reply.status() == @status(true, if @members.has(who) { 201 } else { 403 })
       if reply.status() != 201 { return }
+      status: Status = if @check_in { :expected } else { :arrived }
       for at in 0..count {
-        @blocks.push(ModelBlock { id: reply.int_at("blocks.{at}.id"), maker: who })
+        @blocks.push(ModelBlock { id: reply.int_at("blocks.{at}.id"), maker: who, status })
       }
 
       @blocks.sort_by(block => block.maker)
     }
     :withdraw(who, maker) => {
       at = @blocks.find_where(block => block.maker == maker) else return
-      status = @status(true, if who == maker or who == 0 { 204 } else { 404 })
+      if_theirs = if @is_held_from(who, @blocks[at]) { 409 } else { 204 }
+      status = @status(true, if who == maker or who == 0 { if_theirs } else { 404 })
       expect people[who].withdraw(swap, @blocks[at].id).status() == status
       if status == 204 { _ = @blocks.remove(at) }
     }
@@ -837,10 +890,33 @@ fn Model.act(edit self, action: Action, people: [Quilter], swap: Int) {
       expect people[who].set_cap(swap, cap).status() == status
       if status == 200 { @cap = cap }
     }
-    :close(who) => {
-      status = if who != 0 { 403 } else if @has_deal([]) { 200 } else { 409 }
-      expect people[who].close(swap).status() == status
-      if status == 200 { @is_closed = true }
+    :check_in(who, maker, count, marked) => {
+      ids = ids_of(@blocks, maker)
+      chosen = ids.first_items(count)
+      status = if chosen.is_empty() { 400 } else { @status(who == 0, 200) }
+      expect people[who].check_in(swap, chosen, marked.name).status() == status
+      for edit block in @blocks {
+        if status == 200 and chosen.has(block.id) { block.status = marked }
+      }
+    }
+    :preview(who) => {
+      reply = people[who].preview(swap)
+      expect reply.status() == @status(who == 0, 200)
+      if reply.status() == 200 { expect reply.body == json.encode(@preview(people)) }
+    }
+    :close(who, without_expected) => {
+      reply = people[who].client.post("/swaps/{swap}/close?without_expected={without_expected}", "")
+      must_wait = not without_expected and @blocks.any(block => block.status == :expected)
+      if who != 0 {
+        expect reply.status() == 403
+      } else if must_wait and not @is_closed {
+        expect is_conflict(reply, "blocks_expected")
+      } else if not @has_deal() {
+        expect is_conflict(reply, "no_deal")
+      } else {
+        expect reply.status() == 200
+        @is_closed = true
+      }
     }
   }
 }
@@ -854,23 +930,28 @@ fn Model.expect_shown(self, people: [Quilter], swap: Int) {
   expect host.sees_open(swap) != @is_closed
   expect host.client.get("/swaps/{swap}").int_at("cap") == @cap
 
-  members = json.decode<Listed<Owner>>(host.client.get("/swaps/{swap}/members").body).items
-  expect members.map(member => member.id) == @members.keys().sorted().map(who => people[who].id)
+  members = json.decode<Listed<Counted>>(host.client.get("/swaps/{swap}/members").body).items
+  expect members == @members.keys().sorted().map(who => Counted {
+    id: people[who].id,
+    blocks_sent: @count(who, :arrived),
+    blocks_expected: @count(who, :expected),
+    blocks_set_aside: @count(who, :set_aside),
+  })
 
   blocks = json.decode<Listed<SentBlock>>(host.blocks(swap).body).items
-  expect blocks.map(block => (block.id, block.maker_id))
-    == @blocks.map(block => (block.id, people[block.maker].id))
+  expect blocks.map(block => (block.id, block.maker_id, block.status[..]))
+    == @blocks.map(block => (block.id, people[block.maker].id, block.status.name))
 }
 
 // Each run ends with a close and the same actions again, so both open and closed swaps get them.
-test "the server agrees with a plain model of a swap" (first: Few, second: Few, actions: Actions) {
-  set_time_limit(5m)
+fn expect_as_modeled(check_in: Bool, opening: [Action], actions: Actions) {
   with_server(() => {
     people = ["host", "ann", "bo", "cy"].map(name => add_quilter(name))
-    swap = people[0].add_swap(2).int_at("id")
-    var model = Model { cap: 2, members: Set(), blocks: [] }, envelopes: Text? = none
-    opening: List<Action> = [:join(1), :join(2), :register(1, first), :register(2, second)]
-    for action in opening + actions + [:close(0)] + actions + [:close(0)] {
+    added = if check_in { people[0].add_check_in_swap(2) } else { people[0].add_swap(2) }
+    swap = added.int_at("id")
+    var model = Model { cap: 2, check_in }, envelopes: Text? = none
+    closing: List<Action> = [:preview(0), :close(0, false), :close(0, true)]
+    for action in opening + actions + closing + actions + closing {
       model.act(action, people, swap)
       model.expect_shown(people, swap)
       if not model.is_closed { continue }
@@ -884,6 +965,25 @@ test "the server agrees with a plain model of a swap" (first: Few, second: Few, 
       expect envelopes == some(shown)
     }
   })
+}
+
+fn two_batches(first: Few, second: Few) -> List<Action> {
+  [:join(1), :join(2), :register(1, first), :register(2, second)]
+}
+
+test "the server agrees with a plain model of a swap" (first: Few, second: Few, actions: Actions) {
+  set_time_limit(5m)
+  expect_as_modeled(false, two_batches(first, second), actions)
+}
+
+test "the server agrees with a plain model of a check-in swap" (
+  first: Few,
+  second: Few,
+  actions: Actions,
+) {
+  set_time_limit(5m)
+  arrivals: List<Action> = [:check_in(0, 1, first, :arrived), :check_in(0, 2, second, :arrived)]
+  expect_as_modeled(true, two_batches(3, 3) + arrivals, actions)
 }
 
 // ## Races and failures
