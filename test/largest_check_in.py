@@ -1,0 +1,57 @@
+#!/usr/bin/env python3
+"""Checks in and previews 50 full batches at a cap of 1, and closes with the surplus set aside."""
+from harness import LONGEST, add_quilter, add_swap, call, every_item, run
+
+KEPT = 49  # One block from each of the others
+
+LIMITS = {
+    "POST /swaps/:id/check-in": 5,
+    "GET /swaps/:id/preview": 3,  # This one is promised.
+    "GET /swaps/:id/members": 2,
+    "GET /swaps/:id/envelopes": 10,
+}
+
+
+def run_swap():
+    _, host = add_quilter("host")
+    swap = add_swap(host, 1, check_in=True)
+
+    def check_in(block_ids, status):
+        reply = call(host, "POST", f"{swap}/check-in", {"block_ids": block_ids, "status": status})
+        assert [(b["id"], b["status"]) for b in reply["blocks"]] == [(i, status) for i in block_ids]
+
+    batches = {}
+    for _ in range(50):
+        account, token = add_quilter(LONGEST[:100])
+        call(token, "POST", f"{swap}/members", status=204)
+        added = call(token, "POST", f"{swap}/blocks", {"descriptions": [LONGEST] * 1000}, 201)
+        batches[account] = [block["id"] for block in added["blocks"]]
+
+    waiting_for = [{"member_id": account, "count": 1000} for account in batches]
+    assert call(host, "GET", f"{swap}/preview")["waiting_for"] == waiting_for
+    assert call(host, "POST", f"{swap}/close", status=409)["code"] == "blocks_expected"
+    for block_ids in batches.values():
+        check_in(block_ids, "arrived")
+
+    for path in [f"{swap}/members/{account}", f"{swap}/blocks/{block_ids[-1]}"]:
+        assert call(token, "DELETE", path, status=409)["code"] == "blocks_held"
+
+    surplus = [{"member_id": account, "block_ids": ids[KEPT:]} for account, ids in batches.items()]
+    preview = call(host, "GET", f"{swap}/preview")
+    assert preview == {"has_deal": False, "least_cap": 21, "waiting_for": [], "surplus": surplus}
+
+    for extra in surplus:
+        check_in(extra["block_ids"], "set_aside")
+    assert {m["blocks_sent"] for m in every_item(host, f"{swap}/members")} == {KEPT}
+    call(host, "POST", f"{swap}/close")
+
+    dealt = []
+    for envelope in every_item(host, f"{swap}/envelopes"):
+        owner = envelope["member"]["id"]
+        assert [block["id"] for block in envelope["returned"]] == batches[owner][KEPT:]
+        assert [block["maker_id"] for block in envelope["blocks"]] == sorted(set(batches) - {owner})
+        dealt += [block["id"] for block in envelope["blocks"]]
+    assert sorted(dealt) == [block for ids in batches.values() for block in ids[:KEPT]]
+
+
+run([run_swap], LIMITS)
