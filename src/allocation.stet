@@ -4,6 +4,7 @@ part proofs/allocation
 
 import sql { Row }
 import ./dealer
+import ./forecast
 
 // All of the blocks that one member sent.
 pub data Batch is Row { maker_id: Int, block_ids: List<Int> }
@@ -64,6 +65,10 @@ pub spec fn sent_too_much(maker_ids: [Int], batches: [Batch], cap: Int) -> Bool 
     > batches.sum(owner => can_take(owner, maker_ids, batches, cap))
 }
 
+pub spec fn sizes_of(batches: [Batch]) -> [Size] {
+  batches.map(batch => Size(batch.block_ids.size))
+}
+
 // ## Dealing
 
 pub fn allocate(swap_id: Int, batches: [Batch], cap: Int) -> Outcome {
@@ -91,12 +96,18 @@ pub fn allocate(swap_id: Int, batches: [Batch], cap: Int) -> Outcome {
       and every id in maker_ids { is_maker(batches, id) }
   }
 
+  // The preview goes by this.
+  claim (result is :dealt(_)) == forecast.fits(sizes_of(batches), cap)
+
   claim terminates
   claim never panics except ["deep recursion"]
 
   sent = batches.map(batch => Size(batch.block_ids.size))
   match dealer.deal(sent, cap) {
-    :dealt(shares) => :dealt(hand_out(swap_id, batches, shares))
+    :dealt(shares) => {
+      proof forecast.fair_shares_fit(shares, sent, cap)
+      :dealt(hand_out(swap_id, batches, shares))
+    }
     :impossible(makers) => {
       prove every allocations: List<Allocation> { not is_fair(allocations, batches, cap) } by {
         fair_deal_has_fair_shares(allocations, batches, sent, cap)
@@ -104,6 +115,7 @@ pub fn allocate(swap_id: Int, batches: [Batch], cap: Int) -> Outcome {
 
       maker_ids = makers.map(maker => batches[maker].maker_id)
       proof ids_sent_too_much(makers, maker_ids, batches, sent, cap)
+      proof forecast.too_much_does_not_fit(makers, sent, cap)
       :impossible(maker_ids)
     }
   }

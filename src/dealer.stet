@@ -112,11 +112,24 @@ pub fn deal(sent: [Size], cap: Int) -> Outcome {
   :dealt(table.shares)
 }
 
+// The members, starting with the one who sent the most.
+pub spec fn ranking(sent: [Size]) -> [Int] {
+  claim result.size == sent.size and result.all_distinct(member => member)
+  claim every member in result { 0 <= member < sent.size }
+  claim every member in 0..sent.size { result.has(member) }
+  claim every at in 0..result.size {
+    every earlier in 0..at { sent[result[earlier]] >= sent[result[at]] }
+  }
+
+  range_list(0, sent.size).sorted_by(member => -(sent.get(member) else 0))
+}
+
 // A large batch needs a place in most of the envelopes, so it goes before they fill.
 pub fn largest_first(sent: [Size]) -> List<Int> {
   claim every maker in result { 0 <= maker < sent.size }
   claim every maker in 0..sent.size { result.has(maker) }
   claim result.all_distinct(maker => maker)
+  claim result == ranking(sent)
 
   List.filled_by(sent.size, maker => Int(maker)).sorted_by(maker => -sent[maker])
 }

@@ -5,23 +5,70 @@
 // makers can put `cap` blocks in each of the other owners' envelopes, and the rest have to fit in
 // everyone else's. A deal exists exactly if they always do.
 
+part proofs/forecast
+
 import ./dealer
+
+spec fn leaders(sent: [Size], count: Int) -> [Int] {
+  dealer.ranking(sent)[..min(max(count, 0), sent.size)]
+}
+
+spec fn most_sent(sent: [Size], count: Int) -> Int { dealer.sent_by(leaders(sent, count), sent) }
+
+spec fn excess(sent: [Size], cap: Int, makers: Int, owners: Int) -> Int {
+  elsewhere = sent.sum() - most_sent(sent, owners)
+  most_sent(sent, makers) - cap * makers * (owners - 1) - elsewhere
+}
+
+// `allocation.allocate` claims that it deals exactly when this is true.
+pub spec fn fits(sent: [Size], cap: Int) -> Bool {
+  every owners in 1..sent.size + 1 {
+    every makers in 1..owners + 1 { excess(sent, cap, makers, owners) <= 0 }
+  }
+}
 
 // Returns the sum of the largest 0 counts, of the largest 1, and so on up to all of them.
 fn running_totals(sent: [Size]) -> List<Int> {
+  claim result.size == sent.size + 1
+  claim every count, total in result { total == most_sent(sent, count) }
+
   var totals: List<Int> = [0]
-  for at, member in dealer.largest_first(sent) { totals.push(totals[at] + sent[member]) }
+  for at, member in dealer.largest_first(sent) {
+    invariant totals.size == at + 1
+    invariant every count, total in totals { total == most_sent(sent, count) }
+
+    proof one_more_leader(sent, at)
+    totals.push(totals[at] + sent[member])
+  }
+
   totals
 }
 
 // Returns the most blocks that any such group of makers has left over, which is 0 if a deal exists.
 fn left_over(sent: [Size], cap: Int) -> Int {
+  claim result >= 0 and (result == 0) == fits(sent, cap)
+  claim result == 0 or has_excess(sent, cap, result)
+
   totals = running_totals(sent)
+  prove totals[sent.size] == sent.sum()
   var most = 0
   for owners in 1..totals.size {
+    invariant most >= 0 and (most == 0 or has_excess(sent, cap, most))
+    invariant every fewer in 1..owners {
+      every makers in 1..fewer + 1 { excess(sent, cap, makers, fewer) <= most }
+    }
+
     elsewhere = totals[sent.size] - totals[owners]
     for makers in 1..owners + 1 {
+      invariant most >= 0 and (most == 0 or has_excess(sent, cap, most))
+      invariant every fewer in 1..owners {
+        every some_of in 1..fewer + 1 { excess(sent, cap, some_of, fewer) <= most }
+      }
+
+      invariant every fewer in 1..makers { excess(sent, cap, fewer, owners) <= most }
+
       room = i128(cap) * makers * (owners - 1) + elsewhere
+      prove totals[makers] - room == excess(sent, cap, makers, owners)
       if totals[makers] - room > most { most = Int(totals[makers] - room) }
     }
   }
@@ -31,20 +78,36 @@ fn left_over(sent: [Size], cap: Int) -> Int {
 
 pub fn has_deal(sent: [Size], cap: Int) -> Bool {
   require cap >= 1
+  claim result == fits(sent, cap)
 
   left_over(sent, cap) == 0
 }
 
 // Returns none if there's no deal at any cap.
 pub fn least_cap(sent: [Size]) -> Int? {
+  claim every cap: Int {
+    if cap >= 1 { fits(sent, cap) == (result is some(least) and cap >= least) }
+  }
+
+  claim if result is some(least) { least >= 1 }
+
   // A cap that's over the number of blocks limits nothing.
   var too_low = 0, enough = 1 + sent.sum(count => Int(count))
-  if not has_deal(sent, enough) { return none }
+  if not has_deal(sent, enough) {
+    proof other_caps(sent, enough)
+    return none
+  }
+
   while too_low + 1 < enough {
+    invariant 0 <= too_low < enough and fits(sent, enough)
+    invariant too_low == 0 or not fits(sent, too_low)
+
     cap = too_low + (enough - too_low) / 2
     if has_deal(sent, cap) { enough = cap } else { too_low = cap }
   }
 
+  proof other_caps(sent, too_low)
+  proof other_caps(sent, enough)
   enough
 }
 

@@ -190,7 +190,7 @@ proof fn dead_end_is_too_much(table: Table, tried: Tried, stuck: Int, sent: [Siz
 }
 
 // A fair deal would place all of the group's blocks, with no more in an envelope than it can take.
-proof fn too_much_has_no_deal(group: [Int], sent: [Size], cap: Int, shares: [List<Int>]) {
+pub proof fn too_much_has_no_deal(group: [Int], sent: [Size], cap: Int, shares: [List<Int>]) {
   require sent_too_much(group, sent, cap)
   claim not is_fair(shares, sent, cap)
 
