@@ -91,6 +91,8 @@ pub fn least_cap(sent: [Size]) -> Int? {
 
   claim if result is some(least) { least >= 1 }
 
+  claim terminates
+
   // A cap that's over the number of blocks limits nothing.
   var too_low = 0, enough = 1 + sent.sum(count => Int(count))
   if not has_deal(sent, enough) {
@@ -111,6 +113,26 @@ pub fn least_cap(sent: [Size]) -> Int? {
   enough
 }
 
+pub spec fn is_part_of(kept: [Size], sent: [Size]) -> Bool {
+  kept.size == sent.size and every member, count in kept { count <= sent[member] }
+}
+
+// Whoever has lost a block had the most at the time, and was the last of those who did.
+pub spec fn is_taken_from_the_top(kept: [Size], sent: [Size]) -> Bool {
+  is_part_of(kept, sent) and every member, count in kept {
+    every other, others in kept {
+      if count < sent[member] { others <= count + Int(other < member) }
+    }
+  }
+}
+
+// There's no deal for any part of what was sent that has over `blocks` in all.
+pub spec fn has_no_deal_over(sent: [Size], cap: Int, blocks: Int) -> Bool {
+  every other: List<Size> {
+    if is_part_of(other, sent) and other.sum() > blocks { not fits(other, cap) }
+  }
+}
+
 // Returns how many of each member's blocks are left once the fewest are set aside for a deal to
 // exist. Each is taken from whoever has the most left, and from the last of them on a tie.
 //
@@ -119,16 +141,32 @@ pub fn least_cap(sent: [Size]) -> Int? {
 // were left over.
 pub fn most_kept(sent: [Size], cap: Int) -> List<Size> {
   require cap >= 1
+  claim fits(result, cap) and is_taken_from_the_top(result, sent)
+  claim has_no_deal_over(sent, cap, result.sum())
+  claim terminates
 
   var kept = copy sent
   loop {
+    invariant is_taken_from_the_top(kept, sent) and has_no_deal_over(sent, cap, kept.sum())
+    decreases kept.sum()
+
     too_many = left_over(kept, cap)
     if too_many == 0 { return kept }
-    for _ in 0..too_many { kept[last_largest(kept)] -= 1 }
+    spec blocks = kept.sum()
+    proof as_many_have_to_go(kept, sent, cap, too_many)
+    for taken in 0..too_many {
+      invariant is_taken_from_the_top(kept, sent) and kept.sum() == blocks - taken
+
+      kept[last_largest(kept)] -= 1
+    }
   }
 }
 
 fn last_largest(counts: [Size]) -> Int {
+  claim every member, count in counts {
+    0 <= result < counts.size and count + Int(member > result) <= counts[result]
+  }
+
   var found = 0
   for member, count in counts {
     if count >= counts[found] { found = member }

@@ -267,3 +267,64 @@ spec fn has_excess(sent: [Size], cap: Int, blocks: Int) -> Bool {
     any makers in 1..owners + 1 { excess(sent, cap, makers, owners) == blocks }
   }
 }
+
+// Taking from the top leaves the fewest blocks above any level.
+proof fn least_is_above(kept: [Size], other: [Size], sent: [Size], level: Int) {
+  require is_taken_from_the_top(kept, sent) and is_part_of(other, sent)
+  require other.sum() <= kept.sum()
+  claim above(kept, level) <= above(other, level) + kept.sum() - other.sum()
+
+  everyone = range_list(0, sent.size)
+  if any count in kept { count > level } {
+    prove every member in 0..sent.size { min(other[member], level) <= min(kept[member], level) }
+    prove everyone.sum(member => kept.get(member) else 0) == kept.sum()
+    prove everyone.sum(member => other.get(member) else 0) == other.sum()
+    prove above(kept, level) + everyone.sum(member => other.get(member) else 0)
+      <= above(other, level) + everyone.sum(member => kept.get(member) else 0)
+  } else {
+    prove above(kept, level) == 0 and above(other, level) >= 0
+  }
+}
+
+proof fn leaders_keep_least(kept: [Size], other: [Size], sent: [Size], count: Int) {
+  require is_taken_from_the_top(kept, sent) and is_part_of(other, sent)
+  require other.sum() <= kept.sum() and 1 <= count <= sent.size
+  claim most_sent(kept, count) <= most_sent(other, count) + kept.sum() - other.sum()
+
+  level = level_of(other, count)
+  leaders_meet_the_bound(other, count)
+  least_is_above(kept, other, sent, level)
+  leaders_are_counted(kept, count)
+  group_is_bounded(leaders(kept, count), kept, level)
+}
+
+// However the blocks are chosen, keeping one fewer lowers an excess by one at most.
+proof fn excess_remains(kept: [Size], other: [Size], sent: [Size], cap: Int, blocks: Int) {
+  require is_taken_from_the_top(kept, sent) and is_part_of(other, sent)
+  require has_excess(kept, cap, blocks) and kept.sum() - blocks < other.sum() <= kept.sum()
+  claim not fits(other, cap)
+
+  prove every owners in 1..sent.size + 1 {
+    every makers in 1..owners + 1 {
+      excess(kept, cap, makers, owners)
+        <= excess(other, cap, makers, owners) + kept.sum() - other.sum()
+    }
+  } by {
+    leaders_keep_least(kept, other, sent, makers)
+    leaders_keep_least(kept, other, sent, owners)
+  }
+}
+
+proof fn as_many_have_to_go(kept: [Size], sent: [Size], cap: Int, blocks: Int) {
+  require is_taken_from_the_top(kept, sent) and has_no_deal_over(sent, cap, kept.sum())
+  require has_excess(kept, cap, blocks)
+  claim has_no_deal_over(sent, cap, kept.sum() - blocks)
+
+  prove every other: List<Size> {
+    if is_part_of(other, sent) and kept.sum() - blocks < other.sum() <= kept.sum() {
+      not fits(other, cap)
+    }
+  } by {
+    excess_remains(kept, other, sent, cap, blocks)
+  }
+}
