@@ -319,6 +319,13 @@ fn Swap.batches(self, edit tx: Tx) -> List<Batch> {
 // How many of a member's blocks are still expected.
 pub data Awaited is Json, Row { member_id: Int, count: Int }
 
+fn Swap.awaited(self, edit tx: Tx) -> List<Awaited> {
+  tx.all<Awaited>("""
+    select maker_id as member_id, count(*) as count from {@blocks_that_are(:expected)}
+    group by maker_id order by maker_id
+    """)
+}
+
 pub data Mail { arrived: List<Batch>, awaited: List<Awaited> }
 
 pub fn mail(reader: Reader, edit tx: Tx) -> Mail {
@@ -329,12 +336,7 @@ pub fn mail(reader: Reader, edit tx: Tx) -> Mail {
   swap = reader.swap
   swap.check_host(reader.id)
   swap.check_open()
-  arrived = swap.batches(edit tx)
-  awaited = tx.all<Awaited>("""
-    select maker_id as member_id, count(*) as count from {swap.blocks_that_are(:expected)}
-    group by maker_id order by maker_id
-    """)
-  Mail { arrived, awaited }
+  Mail { arrived: swap.batches(edit tx), awaited: swap.awaited(edit tx) }
 }
 
 // ## Allocations
@@ -358,9 +360,7 @@ pub fn closer(writer: Writer) -> Closer? {
   if writer.swap.is_closed() { none } else { Closer { swap: writer.swap } }
 }
 
-pub fn Closer.expects_blocks(self, edit tx: Tx) -> Bool {
-  tx.one<Int>("select maker_id from {@swap.blocks_that_are(:expected)} limit 1") is not none
-}
+pub fn Closer.expects_blocks(self, edit tx: Tx) -> Bool { not @swap.awaited(edit tx).is_empty() }
 
 pub fn Closer.batches(self, edit tx: Tx) -> List<Batch> { @swap.batches(edit tx) }
 
