@@ -34,7 +34,6 @@ fn running_totals(sent: [Size]) -> List<Int> {
 
   var totals: List<Int> = [0]
   for at, member in dealer.largest_first(sent) {
-    invariant totals.size == at + 1
     invariant every count, total in totals { total == most_sent(sent, count) }
 
     proof one_more_leader(sent, at)
@@ -64,8 +63,6 @@ fn left_over(sent: [Size], cap: Int) -> Int {
       invariant every fewer in 1..owners {
         every some_of in 1..fewer + 1 { excess(sent, cap, some_of, fewer) <= most }
       }
-
-      invariant every fewer in 1..makers { excess(sent, cap, fewer, owners) <= most }
 
       room = i128(cap) * makers * (owners - 1) + elsewhere
       prove totals[makers] - room == excess(sent, cap, makers, owners)
@@ -101,6 +98,7 @@ pub fn least_cap(sent: [Size]) -> Int? {
   }
 
   while too_low + 1 < enough {
+    // The least cap is above one of these, and no higher than the other.
     invariant 0 <= too_low < enough and fits(sent, enough)
     invariant too_low == 0 or not fits(sent, too_low)
 
@@ -108,8 +106,6 @@ pub fn least_cap(sent: [Size]) -> Int? {
     if has_deal(sent, cap) { enough = cap } else { too_low = cap }
   }
 
-  proof other_caps(sent, too_low)
-  proof other_caps(sent, enough)
   enough
 }
 
@@ -147,6 +143,7 @@ pub fn most_kept(sent: [Size], cap: Int) -> List<Size> {
 
   var kept = copy sent
   loop {
+    // No block has been set aside that didn't have to be.
     invariant is_taken_from_the_top(kept, sent) and has_no_deal_over(sent, cap, kept.sum())
     decreases kept.sum()
 

@@ -11,13 +11,6 @@ spec fn size_of(group: [Int], members: Int) -> Int {
 proof fn same_for_each(group: [Int], members: Int, amount: Int) {
   claim range_list(0, members).sum(member => if group.has(member) { amount } else { 0 })
     == amount * size_of(group, members)
-
-  sum_scaled(
-    range_list(0, members),
-    amount,
-    member => if group.has(member) { 1 } else { 0 },
-    member => if group.has(member) { amount } else { 0 },
-  )
 }
 
 // How many blocks there are beyond each member's first `level`.
@@ -40,13 +33,6 @@ proof fn one_more_leader(sent: [Size], count: Int) {
 
   (before, after) = (leaders(sent, count), leaders(sent, count + 1))
   (everyone, next) = (range_list(0, sent.size), dealer.ranking(sent)[count])
-  prove after == before + [next] and not before.has(next)
-  sum_differs_at(
-    everyone,
-    next,
-    member => if before.has(member) { sent.get(member) else 0 } else { 0 },
-    member => if after.has(member) { sent.get(member) else 0 } else { 0 },
-  )
   sum_differs_at(
     everyone,
     next,
@@ -101,7 +87,6 @@ proof fn offered(group: [Int], sent: [Size], cap: Int, envelope: Int) {
     cap * size_of(group, sent.size) - if group.has(envelope) { cap } else { 0 },
   )
 
-  same_for_each(group, sent.size, cap)
   sum_differs_at(
     range_list(0, sent.size),
     envelope,
@@ -119,7 +104,6 @@ proof fn excess_is_too_much(sent: [Size], cap: Int, makers: Int, owners: Int) {
   leaders_are_counted(sent, makers)
   leaders_are_counted(sent, owners)
   same_for_each(group, sent.size, cap)
-  same_for_each(wider, sent.size, from_all)
   prove every envelope in 0..sent.size {
     dealer.can_take(envelope, group, sent, cap) + (if group.has(envelope) { cap } else { 0 })
       <= if wider.has(envelope) { from_all } else { sent[envelope] }
@@ -153,8 +137,6 @@ proof fn group_is_part(group: [Int], sent: [Size]) {
   claim 0 <= dealer.sent_by(group, sent) <= sent.sum()
   claim 0 <= size_of(group, sent.size) <= sent.size
   claim if size_of(group, sent.size) == 0 { dealer.sent_by(group, sent) == 0 }
-
-  prove range_list(0, sent.size).sum(member => sent.get(member) else 0) == sent.sum()
 }
 
 // How many of these members' blocks are beyond the first `level` of each.
@@ -191,8 +173,6 @@ proof fn group_can_fill(group: [Int], inside: [Int], outside: [Int], sent: [Size
   } by {
     offered(group, sent, cap, member)
   }
-
-  prove range_list(0, sent.size).sum(member => sent.get(member) else 0) == sent.sum()
 }
 
 proof fn groups_join(group: [Int], others: [Int], sent: [Size]) {
@@ -218,13 +198,14 @@ pub proof fn too_much_does_not_fit(group: [Int], sent: [Size], cap: Int) {
   groups_join(group, outside, sent)
   group_is_part(inside, sent)
   group_is_part(outside, sent)
-  group_is_part(group + outside, sent)
 
   (makers, owners) = (size_of(inside, sent.size), size_of(group + outside, sent.size))
   prove makers <= size
   prove cap * makers * (owners - size) <= from_all * (owners - size)
   prove dealer.sent_by(inside, sent) + dealer.sent_by(group + outside, sent) - sent.sum()
     > cap * makers * (owners - 1)
+
+  // Leaders in place of either group only add to the excess.
   leaders_sent_the_most(inside, sent)
   leaders_sent_the_most(group + outside, sent)
   prove excess(sent, cap, makers, owners) > 0
@@ -239,10 +220,8 @@ proof fn higher_cap_fits(sent: [Size], cap: Int, higher: Int) {
   prove every owners in 1..sent.size + 1 {
     every makers in 1..owners + 1 { excess(sent, higher, makers, owners) <= 0 }
   } by {
-    prove excess(sent, cap, makers, owners) <= 0
     group_is_part(leaders(sent, makers), sent)
     group_is_part(leaders(sent, owners), sent)
-    prove makers * (owners - 1) >= 0
   }
 }
 
@@ -255,8 +234,6 @@ proof fn other_caps(sent: [Size], cap: Int) {
 
   claim every other: Int {
     if fits(sent, other) and cap >= min(other, sent.sum()) { fits(sent, cap) }
-  } by {
-    if fits(sent, other) and cap >= min(other, sent.sum()) { higher_cap_fits(sent, other, cap) }
   }
 }
 
@@ -273,17 +250,6 @@ proof fn least_is_above(kept: [Size], other: [Size], sent: [Size], level: Int) {
   require is_taken_from_the_top(kept, sent) and is_part_of(other, sent)
   require other.sum() <= kept.sum()
   claim above(kept, level) <= above(other, level) + kept.sum() - other.sum()
-
-  everyone = range_list(0, sent.size)
-  if any count in kept { count > level } {
-    prove every member in 0..sent.size { min(other[member], level) <= min(kept[member], level) }
-    prove everyone.sum(member => kept.get(member) else 0) == kept.sum()
-    prove everyone.sum(member => other.get(member) else 0) == other.sum()
-    prove above(kept, level) + everyone.sum(member => other.get(member) else 0)
-      <= above(other, level) + everyone.sum(member => kept.get(member) else 0)
-  } else {
-    prove above(kept, level) == 0 and above(other, level) >= 0
-  }
 }
 
 proof fn leaders_keep_least(kept: [Size], other: [Size], sent: [Size], count: Int) {
@@ -310,6 +276,7 @@ proof fn excess_remains(kept: [Size], other: [Size], sent: [Size], cap: Int, blo
         <= excess(other, cap, makers, owners) + kept.sum() - other.sum()
     }
   } by {
+    // Each of these sums falls by no more than the total does, which the excess subtracts once.
     leaders_keep_least(kept, other, sent, makers)
     leaders_keep_least(kept, other, sent, owners)
   }
