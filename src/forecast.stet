@@ -9,12 +9,14 @@ part proofs/forecast
 
 import ./dealer
 
+// The `count` members who sent the most.
 spec fn leaders(sent: [Size], count: Int) -> [Int] {
   dealer.ranking(sent)[..min(max(count, 0), sent.size)]
 }
 
 spec fn most_sent(sent: [Size], count: Int) -> Int { dealer.sent_by(leaders(sent, count), sent) }
 
+// How many of those makers' blocks have no place, if it's over 0.
 spec fn excess(sent: [Size], cap: Int, makers: Int, owners: Int) -> Int {
   elsewhere = sent.sum() - most_sent(sent, owners)
   most_sent(sent, makers) - cap * makers * (owners - 1) - elsewhere
@@ -87,7 +89,6 @@ pub fn least_cap(sent: [Size]) -> Int? {
   }
 
   claim if result is some(least) { least >= 1 }
-
   claim terminates
 
   // A cap that's over the number of blocks limits nothing.

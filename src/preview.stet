@@ -30,6 +30,7 @@ fn show_preview(reader: Reader, edit tx: Tx) -> Preview {
 fn preview(batches: [Batch], cap: Cap, take waiting_for: List<Awaited>) -> Preview {
   spec sizes = allocation.sizes_of(batches)
   claim result.has_deal == forecast.fits(sizes, cap)
+  claim if result.least_cap is some(least) { least >= 1 }
   claim every other: Int {
     if other >= 1 {
       forecast.fits(sizes, other) == (result.least_cap is some(least) and other >= least)
