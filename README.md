@@ -1,7 +1,8 @@
 # Quilt Block Swap Exchange
 
 An HTTP service on Postgres that deals out quilters' swapped blocks. Everyone gets back as many as
-they sent, none of their own, and no more from one maker than the host's cap.
+they sent, none of their own, and no more from one maker than the host's cap. The host can check
+blocks in as they come, set some aside, and preview the close.
 
 ## Running it
 Postgres 14 or later has to be installed.
@@ -26,6 +27,7 @@ runs a swap on a new database:
     api $ann POST /swaps/1/blocks '{"descriptions": ["Ohio Star", "Sawtooth Star"]}'
     api $bo POST /swaps/1/blocks '{"descriptions": ["Friendship Star", "Lone Star"]}'
     api $ann POST /swaps/1/close    # 409, since each would need two blocks from the other
+    api $ann GET /swaps/1/preview   # Raise the cap to 2, or set aside blocks 2 and 4
     api $ann PUT /swaps/1/cap '{"cap": 2}'
     api $ann POST /swaps/1/close
     api $ann GET /swaps/1/envelopes
@@ -37,20 +39,33 @@ Each takes a bearer token. A member's id is their account's.
 |-|-|-|
 | `POST /accounts` | Staff | Adds an account: `name`, and a `role` of `quilter` or `staff` |
 | `POST /accounts/:id/token` | Staff | Gives it a token, and ends the last one that it was given |
-| `POST /swaps` | Anyone | Starts a swap, as its host: `name`, `cap` |
+| `POST /swaps` | Anyone | Starts a swap, as its host: `name`, `cap`, and optionally `check_in` |
 | `GET /swaps`, `GET /swaps/:id` | Anyone | Shows swaps. An open one's `closed_at` is null |
 | `PUT /swaps/:id/cap` | Host | Changes the `cap` |
 | `POST /swaps/:id/members` | Anyone | Joins. The host has to join too, to send blocks |
-| `GET /swaps/:id/members` | Host, members | Lists the members, and how many blocks each sent |
+| `GET /swaps/:id/members` | Host, members | Lists the members, with `blocks_sent` (those that arrived), `blocks_expected` and `blocks_set_aside` |
 | `DELETE /swaps/:id/members/:id` | Host, that member | Removes a member and their blocks |
 | `POST /swaps/:id/blocks` | Members | Registers a block for each of `descriptions` |
 | `GET /swaps/:id/blocks` | Host, members | Lists your own blocks, or all of them for the host |
 | `DELETE /swaps/:id/blocks/:id` | Host, its maker | Withdraws a block |
-| `POST /swaps/:id/close` | Host | Deals the blocks. A repeat gets the same reply |
-| `GET /swaps/:id/envelopes`, `GET /swaps/:id/envelopes/:member_id` | Host | Shows each envelope's blocks, and who made them |
+| `POST /swaps/:id/check-in` | Host | Gives 1 to 1,000 `block_ids` a `status`, all or nothing |
+| `GET /swaps/:id/preview` | Host | Says how closing would go, and changes nothing |
+| `POST /swaps/:id/close` | Host | Deals the arrived blocks. A repeat gets the same reply |
+| `GET /swaps/:id/envelopes`, `GET /swaps/:id/envelopes/:member_id` | Host | Shows each envelope's dealt `blocks` and who made them, and its owner's set-aside blocks as `returned` |
 
+- A block's `status` is `expected`, `arrived` or `set_aside`, which means that the host has it but it
+  goes back to its maker. It starts as `expected` in a swap with `check_in`, and otherwise as
+  `arrived`. Only arrived blocks count as sent.
+- In a swap with `check_in`, a maker who withdraws a block that the host has, or leaves with one,
+  gets 409 `blocks_held`.
+- While any block is expected, closing gets 409 `blocks_expected`, unless the host adds
+  `?without_expected=true`.
 - If no deal exists, closing gets 409 with the `code` `no_deal`. Its `maker_ids` names members who
   together sent more than the envelopes can take from them.
+- A preview has `has_deal`, for the arrived blocks at the present cap, and `least_cap`, which is null
+  if no cap would do. `waiting_for` has a `member_id` and `count` for each member with expected
+  blocks. `surplus` has the fewest blocks to set aside for a deal at the present cap, as a
+  `member_id` and `block_ids`. Each is taken from whoever has the most left, highest ids first.
 - A list has `items`. If there are more, pass its `next` as `?after=`.
 - Send an `Idempotency-Key` header to retry a new swap or batch without adding it twice.
 - `GET /healthz` needs no token, and doesn't ask the database.
@@ -68,16 +83,32 @@ Of dealing (src/allocation.stet and src/dealer.stet), for any batches and any ca
 
 That takes a cap of at least 1 and one batch for each maker, which are checked on every call.
 
-Of the routes (src/main.stet, src/closing.stet and src/access.stet):
+Of the preview (src/forecast.stet and src/preview.stet), for any batches and any cap:
+- `has_deal` is true exactly when dealing finds a deal.
+- Dealing finds one at `least_cap` and every higher cap, and at no lower one. If it's null, dealing
+  finds one at no cap.
+- Dealing finds one once `surplus` is taken out of the batches, and none if fewer blocks are,
+  whoever's they are. `surplus` has the ends of the batches, taken from whoever has the most left,
+  and from the last of those on a tie.
+
+That it can't crash is only tested. So are `waiting_for`, that the batches are read in id order, and
+that a member with no arrived blocks, who then has no batch, makes no difference.
+
+Of the routes (src/main.stet, src/closing.stet, src/preview.stet and src/access.stet):
 - `Closer.close`, which saves a deal, is only ever given what dealing made of the blocks and the cap
   that were read in the same transaction, which also locked the swap and found it open and the caller
   its host. Closing an open swap always deals, unless the request fails. If a deal is found, it can't
   succeed without saving it. If there's none, it makes a refusal from the makers that dealing named.
-- The checks in front of the cap, the close and the envelopes let the host through and nobody else,
-  and the one for removing a member lets through just the host and that member. The checks for the
-  cap, joining, leaving, registering and withdrawing refuse a closed swap, and the one for envelopes
-  refuses an open one. In an open swap, the one for registering lets through just those whom its
-  lookup finds to be members.
+- Closing only deals if its lookup finds no expected block or the host said to go without them, and
+  only makes the `blocks_expected` refusal otherwise.
+- A preview is worked out from the batches that were read for it, and the swap's cap.
+- The checks in front of the cap, checking in, the preview, the close and the envelopes let the host
+  through and nobody else, and the one for removing a member lets through nobody but the host and
+  that member. The checks for the cap, joining, leaving, registering, withdrawing, checking in and
+  the preview refuse a closed swap, and the one for envelopes refuses an open one.
+- In an open swap, the check for registering lets through just those whom its lookup finds to be
+  members. Those for withdrawing and for leaving let the host through, and anyone in a swap without
+  check-in. They let others through just when their lookup finds no block that the host has.
 
 **The proofs stop at the SQL and the JSON.** They don't show that a statement reads, locks or writes
 the right rows, that a reply shows what it should, or that a token leads to the right account. Nor
@@ -85,14 +116,19 @@ do they show that a route other than closing uses the right check.
 
 ### Checked by the database on every commit
 These hold for other programs' writes too, short of changing the schema or turning off its triggers.
-- The stored envelopes keep the rules of a deal, and an open swap has none.
-- A closed swap's cap, members, blocks and allocations never change, and no swap is deleted. The
-  names on an envelope are the accounts' current ones, which no route changes.
+- The stored envelopes keep the rules of a deal, with every arrived block and no other, and an open
+  swap has none.
+- A closed swap's cap, members, blocks, statuses and allocations never change, and no swap is
+  deleted. The names on an envelope are the accounts' current ones, which no route changes.
+- A swap's `check_in` never changes, and nor does anything about a block but its status.
 - The quotas in NOTES.md.
 
 ### Only tested
-- What the routes do and show, including that only its maker and the host can withdraw a block.
-  Generated runs of requests are compared with a plain model, which looks for a deal by brute force.
+- What the routes do and show, including that only its maker and the host can withdraw a block,
+  that set-aside blocks are returned, and that a check-in is all or nothing. Generated runs of
+  requests are compared with a plain model, which looks for a deal by brute force.
+- That a check-in which races a close or a withdrawal is wholly before it, or refused.
+- That swaps from before check-in have every block arrived, and keep their deals.
 - Who may call each route, and that one swap's people can't reach another's data.
 - That no route saves a change once its token has been replaced. A read that's already on its way
   may still be answered.
@@ -102,8 +138,11 @@ These hold for other programs' writes too, short of changing the schema or turni
   still give themselves anyone's token.
 - That a close is all or nothing through races and repeats, and through each single fault that the
   simulation knows, such as a crash or a lost message. Faults in combination are only sampled.
-- Speed. The largest swap allowed, of 500 members and 50,000 blocks, closes in 2 to 3 seconds.
+- Speed. The largest swap allowed, of 500 members and 50,000 blocks, closes in 3 to 4 seconds.
   test/largest_swap.py runs one while Postgres's statistics are stale, and fails if a page of its
   members, blocks or envelopes is slow. A close fails, with the swap left open, if dealing takes
-  over 3 seconds. The slowest batch sizes that a search could find took about 0.1, and drawn swaps
+  over 3 seconds. The slowest batch sizes that a search could find took about 0.3, and drawn swaps
   of the largest size are tested against a limit of 1.
+- That a preview takes under 3 seconds. Those of 50,000 blocks in test/largest_swap.py and
+  test/largest_check_in.py take about 0.2, and the slowest batch sizes that a search could find took
+  0.1 to work out.
