@@ -53,8 +53,8 @@ Each takes a bearer token. A member's id is their account's.
 | `POST /swaps/:id/close` | Host | Deals the arrived blocks. A repeat gets the same reply |
 | `GET /swaps/:id/envelopes`, `GET /swaps/:id/envelopes/:member_id` | Host | Shows each envelope's dealt `blocks` and who made them, and its owner's set-aside blocks as `returned` |
 
-- A block's `status` is `expected`, `arrived` or `set_aside`, which means that the host has it but it
-  goes back to its maker. It starts as `expected` in a swap with `check_in`, and otherwise as
+- A block's `status` is `expected`, `arrived` or `set_aside`, which means that the host has it but
+  it goes back to its maker. It starts as `expected` in a swap with `check_in`, and otherwise as
   `arrived`. Only arrived blocks count as sent.
 - In a swap with `check_in`, a maker who withdraws a block that the host has, or leaves with one,
   gets 409 `blocks_held`.
@@ -62,8 +62,8 @@ Each takes a bearer token. A member's id is their account's.
   `?without_expected=true`.
 - If no deal exists, closing gets 409 with the `code` `no_deal`. Its `maker_ids` names members who
   together sent more than the envelopes can take from them.
-- A preview has `has_deal`, for the arrived blocks at the present cap, and `least_cap`, which is null
-  if no cap would do. `waiting_for` has a `member_id` and `count` for each member with expected
+- A preview has `has_deal`, for the arrived blocks at the present cap, and `least_cap`, which is
+  null if no cap would do. `waiting_for` has a `member_id` and `count` for each member with expected
   blocks. `surplus` has the fewest blocks to set aside for a deal at the present cap, as a
   `member_id` and `block_ids`. Each is taken from whoever has the most left, highest ids first.
 - A list has `items`. If there are more, pass its `next` as `?after=`.
