@@ -1,7 +1,11 @@
 # Notes
 
 ## Open questions
-None.
+- **Should a rename reach swaps that have already closed?** The ticket for renaming says that an
+  account goes by its new name in member lists and on envelopes. Rule 5 says that a closed swap's
+  members and envelopes never change, and the ticket doesn't lift it. So a closed swap keeps the
+  names that it closed with, and a misspelling that's noticed afterward stays on its envelopes.
+  Correcting those would take an exception to rule 5.
 
 ## Rules that must always hold
 1. I'm dealt exactly as many blocks as I have marked arrived. Every arrived block is dealt exactly
@@ -12,13 +16,17 @@ None.
    host says to go without. If they can't, it says so, and the swap stays open with nothing dealt.
    The makers that it names did send more than the envelopes can take from them.
 5. Once a swap is closed, its members, its blocks' statuses and its envelopes never change, however
-   often it's closed again, and even if a check-in races the close.
+   often it's closed again, and even if a check-in races the close. That includes the names in its
+   member list and on its envelopes, whoever is renamed later.
 6. Only the host sets the cap, checks blocks in, previews or closes the swap, or looks in the
    envelopes, and nobody but me and the host can see or withdraw my blocks.
 7. Once my token has been replaced, nothing more is saved under the old one.
 8. The preview tells the truth. If nothing else changes, closing without the expected blocks
    succeeds exactly when `has_deal` is true. It succeeds at `least_cap` and at no lower cap. It
    succeeds once `surplus` is set aside, and setting aside fewer blocks never would do.
+9. Only I and staff can change my name, and a refused request changes nothing.
+10. Renaming me leaves my id, my role, my token, my memberships and my blocks as they were, and
+    changes nobody else's name.
 
 ## Other rules
 - The operator hands out accounts. Any account may host a swap, see every swap's name and cap, and
@@ -44,8 +52,12 @@ None.
   else, withdraw it and register another.
 - A token runs four requests at once on each copy of the server. Others wait for up to 20 seconds,
   and then get 429 `busy`. An account's changes are made one at a time.
-- Staff have no rights in a swap, but they can issue a token for any account.
+- Staff have no rights in a swap, but they can rename any account, or issue a token for it.
 - An account's name has 1 to 100 characters, and a swap's name or a block's description 1 to 200.
+  Two accounts may have the same name.
+- Someone who may not rename an account gets 403, whether or not it exists or the name is valid.
+- A new name shows at once in every open swap, and on their envelopes when they close. A rename that
+  overlaps a close may miss that swap, which then has the old name throughout.
 - An account can host 10,000 swaps. A swap can have 500 members and 50,000 blocks, and 1,000 blocks
   from each member, whatever their status. A request that would go past one of these gets 409, but a
   single batch of over 1,000 gets 400.
