@@ -186,16 +186,37 @@ fn Swap.has_member(self, edit tx: Tx, id: Int) -> Bool {
   tx.one<Int>("select account_id from {@members()} where account_id = {id}") is not none
 }
 
+type NamesAtClose {}
+NamesAtClose is tables.Shared { name = "name_at_close" }
+
+fn Swap.names_at_close(self) -> sql.Writable<NamesAtClose, sql.Everyone> {
+  NamesAtClose.rows().restrict_to("swap_id = {@id}")
+}
+
+data Named is Row { id: Int, name: Text }
+
+// What each member goes by. A closed swap never changes, so it keeps the names that it closed with.
+fn Swap.names(self) -> sql.Rows<Named> {
+  if @is_closed() {
+    return "select account_id as id, name from {@names_at_close()}"
+  }
+
+  """
+    select account.id, account.name
+    from {@members()} join {Accounts.rows()} on account.id = member.account_id
+    """
+}
+
 fn Swap.named_members(self) -> sql.Rows<Member> {
   """
-    select account.id, account.name,
-      (select count(*) from {@blocks_that_are(:arrived)} where block.maker_id = account.id)
+    select named.id, named.name,
+      (select count(*) from {@blocks_that_are(:arrived)} where block.maker_id = named.id)
         as blocks_sent,
-      (select count(*) from {@blocks_that_are(:expected)} where block.maker_id = account.id)
+      (select count(*) from {@blocks_that_are(:expected)} where block.maker_id = named.id)
         as blocks_expected,
-      (select count(*) from {@blocks_that_are(:set_aside)} where block.maker_id = account.id)
+      (select count(*) from {@blocks_that_are(:set_aside)} where block.maker_id = named.id)
         as blocks_set_aside
-    from {@members()} join {Accounts.rows()} on account.id = member.account_id
+    from {@names()} named
     """
 }
 
@@ -366,6 +387,10 @@ pub fn Closer.batches(self, edit tx: Tx) -> List<Batch> { @swap.batches(edit tx)
 
 pub fn Closer.close(self, edit tx: Tx, allocations: [Allocation]) -> Swap {
   _ = tx.insert_all(@swap.allocations(), allocations)
+  tx.execute("""
+    insert into {@swap.names_at_close()} (swap_id, account_id, name)
+    select {@swap.id}, named.id, named.name from {@swap.names()} named
+    """)
   row.required(
     tx.execute_one<Swap>(
       "update {Swap.rows()} set closed_at = now() where id = {@swap.id} returning *"
@@ -404,10 +429,10 @@ pub fn dealt(reader: Reader) -> Dealt {
     members: swap.named_members(),
     blocks: """
       select block.id, block.description, block.status, block.maker_id,
-        account.name as maker_name, allocation.recipient_id
+        maker.name as maker_name, allocation.recipient_id
       from {swap.allocations()}
       join {Block.rows()} on block.id = allocation.block_id
-      join {Accounts.rows()} on account.id = block.maker_id
+      join {swap.names()} maker on maker.id = allocation.maker_id
       """,
     returned: swap.blocks_that_are(:set_aside),
   }

@@ -199,5 +199,34 @@ pub Migrations is db.Schema {
       "exists (select 1 from swap where id = new.swap_id and closed_at is null)",
     ),
     db_rules.drop("block_is_never_edited"),
+
+    // A closed swap keeps its members' names. An older build would show their current ones.
+    db.step(
+      "create_name_at_close",
+      """
+        create table name_at_close (
+          swap_id bigint not null references swap,
+          account_id bigint not null,
+          name text not null,
+          primary key (swap_id, account_id));
+        insert into name_at_close
+        select swap.id, account.id, account.name
+        from swap join member on member.swap_id = swap.id
+        join account on account.id = member.account_id
+        where swap.closed_at is not null
+        """,
+    ).block_rollback(),
+    db_rules.always(
+      "named_exactly_when_closed",
+      "member",
+      """
+        exists (
+          select 1 from name_at_close
+          where swap_id = member.swap_id and account_id = member.account_id)
+        = exists (select 1 from swap where id = member.swap_id and closed_at is not null)
+        """,
+    ),
+    db_rules.on_update("name_at_close_is_never_edited", "name_at_close", "false"),
+    db_rules.on_delete("name_at_close_is_never_deleted", "name_at_close", "false"),
   ]
 }

@@ -19,7 +19,12 @@ fn open_swap() -> List<sql.Statement> {
   ]
 }
 
-fn close() -> sql.Statement { "update swap set closed_at = now()" }
+fn close() -> sql.Statement {
+  """
+    with named as (insert into name_at_close select swap_id, account_id, 'n' from member)
+    update swap set closed_at = now()
+    """
+}
 
 // Gives the blocks, in order, to these members.
 fn deal_to(recipients: [Int]) -> sql.Statement {
@@ -139,6 +144,20 @@ test "a closed swap keeps its members" {
   expect is_refused_by(cases[at].0, [open_swap(), [fair_deal(), close()], [cases[at].1]])
 }
 
+test "a swap keeps its members' names from when it closes, and no sooner" {
+  early: sql.Statement = "insert into name_at_close values (1, 5, 'n')"
+  expect is_refused_by("named_exactly_when_closed", [open_swap(), [early]])
+  expect is_refused_by("named_exactly_when_closed", [
+    [fair_deal(), "update swap set closed_at = now()"],
+  ])
+
+  expect refusal([[fair_deal(), close()]]) is none
+  expect is_refused_by("name_at_close_is_never_edited", [["update name_at_close set name = 'x'"]])
+  expect is_refused_by("name_at_close_is_never_deleted", [
+    ["delete from name_at_close where account_id = 5", early],
+  ])
+}
+
 test "an open swap's members come and go, even if another swap is closed" {
   expect refusal([
     open_swap(),
@@ -165,6 +184,7 @@ test "a closed swap can't be deleted, or replaced by an open one" {
 test "a closed swap's tables can't be truncated" {
   cases: List<sql.Statement> = [
     "truncate allocation",
+    "truncate name_at_close",
     "truncate member cascade",
     "truncate swap cascade",
   ]

@@ -606,19 +606,22 @@ test "a check-in that races a close is wholly before it, or refused" {
   })
 }
 
+// An older build's rows: Ann and Bo are in two swaps, and the first is closed.
+const old_rows: Sql = """
+  insert into account (name, role) values ('ann', 'quilter'), ('bo', 'quilter');
+  insert into swap (host_id, name, cap) values (1, 'Closed', 1), (1, 'Open', 1);
+  insert into member values (1, 2), (1, 3), (2, 2), (2, 3);
+  insert into block (swap_id, maker_id, description)
+  values (1, 2, 'Star'), (1, 3, 'Star'), (2, 2, 'Star'), (2, 3, 'Star')
+  """
+
+const old_deal: Sql = """
+  with dealt as (insert into allocation values (1, 1, 2, 3), (2, 1, 3, 2))
+  update swap set closed_at = now() where id = 1
+  """
+
 test "swaps from before check-in have every block arrived, and a closed one keeps its deal" {
   old_steps = database.Migrations.steps[..22]
-  old_rows: Sql = """
-    insert into account (name, role) values ('ann', 'quilter'), ('bo', 'quilter');
-    insert into swap (host_id, name, cap) values (1, 'Closed', 1), (1, 'Open', 1);
-    insert into member values (1, 2), (1, 3), (2, 2), (2, 3);
-    insert into block (swap_id, maker_id, description)
-    values (1, 2, 'Star'), (1, 3, 'Star'), (2, 2, 'Star'), (2, 3, 'Star')
-    """
-  old_deal: Sql = """
-    with dealt as (insert into allocation values (1, 1, 2, 3), (2, 1, 3, 2))
-    update swap set closed_at = now() where id = 1
-    """
   test_db.run(main, old_steps, inserts: [old_rows, old_deal], () => {
     host = Quilter { id: 1, client: admin() }
     expect host.client.get("/swaps/1/envelopes/2").int_at("blocks.0.id") == 2
@@ -628,6 +631,42 @@ test "swaps from before check-in have every block arrived, and a closed one keep
       expect host.close(swap).json_at("check_in") == "false"
       expect_fair_envelopes(host, swap)
     }
+  })
+}
+
+// ## Names
+
+data Named is Json { name: Text }
+data Credited is Json { maker_name: Text }
+data Labeled is Json { member: Named, blocks: List<Credited> }
+
+fn Quilter.member_names(self, swap: Int) -> List<Text> {
+  members = json.decode<Listed<Named>>(@client.get("/swaps/{swap}/members").body).items
+  members.map(member => copy member.name)
+}
+
+// The name of each envelope's owner, and of the maker of each block in it.
+fn Quilter.labels(self, swap: Int) -> List<(Text, List<Text>)> {
+  packed = json.decode<Listed<Labeled>>(@client.get("/swaps/{swap}/envelopes").body).items
+  packed.map(one => (copy one.member.name, one.blocks.map(block => copy block.maker_name)))
+}
+
+fn rename_in_database(id: Int, name: Str) {
+  with db.Pool = db.new_pool(), Db = test_db.of_scene() {
+    db.transaction(tx => tx.execute("update account set name = {name} where id = {id}"))
+  }
+}
+
+test "a swap from before renaming keeps the names that it closed with" {
+  test_db.run(main, database.Migrations.steps[..32], inserts: [old_rows, old_deal], () => {
+    host = Quilter { id: 1, client: admin() }
+    rename_in_database(2, "Anne")
+    expect host.member_names(1) == ["ann", "bo"] and host.member_names(2) == ["Anne", "bo"]
+    expect host.close(1).status() == 200 and host.close(2).status() == 200
+
+    rename_in_database(3, "Beau")
+    expect host.labels(1) == [("ann", ["bo"]), ("bo", ["ann"])]
+    expect host.labels(2) == [("Anne", ["bo"]), ("bo", ["Anne"])]
   })
 }
 

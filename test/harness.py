@@ -70,7 +70,7 @@ def wait_until_up(server):
 def run_small_swap():
     """Leaves Postgres with statistics, and cached plans, that know nothing of the large swap."""
     # Otherwise Postgres may refresh them partway through a run, which would hide a bad plan.
-    for table in ["account", "swap", "member", "block", "allocation"]:
+    for table in ["account", "swap", "member", "block", "allocation", "name_at_close"]:
         psql(f"alter table {table} set (autovacuum_enabled = false)")
 
     quilters = [add_quilter("early")[1] for _ in range(10)]
