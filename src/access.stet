@@ -8,7 +8,7 @@ import keys
 import sql { Row }
 import server/auth
 import server/db { Tx }
-import server/http { SignedIn, Staff }
+import server/http { MaybeStaff, SignedIn, Staff }
 import server/row
 import server/row_ids { Id }
 import server/tables
@@ -57,7 +57,16 @@ fn find_login(take hash: [u8; 32]) -> auth.LookupResult<Login> {
 }
 
 pub type Accounts {}
-Accounts is tables.Shared { name = "account" }
+
+Accounts is tables.Shared {
+  name = "account"
+  fixed = ["id", "role"]
+}
+
+pub Accounts is row_ids.Table {
+  Key = Int
+  fn column() -> row_ids.Column { Accounts.whole().ids_in("id") }
+}
 
 // Every change begins here, since its token may have been replaced after it signed in. The lock
 // makes a later replacement wait for the commit.
@@ -75,6 +84,24 @@ pub fn accounts_for_staff(
 ) -> sql.Writable<Accounts, sql.Everyone> {
   staff.id.lock_account(edit tx)
   Accounts.rows()
+}
+
+// An account may rename itself, and staff may rename any.
+pub fn account_to_rename(
+  by: MaybeStaff<Login>,
+  edit tx: Tx,
+  id: Int,
+) -> sql.Writable<Accounts, sql.Everyone> {
+  claim succeeds
+    == (Login.lock_account(by.caller.id, _) returned _
+      and (by.caller.id.account_id == id or by.staff is not none))
+
+  by.caller.id.lock_account(edit tx)
+  if id != account_id(by.caller) and by.staff is none {
+    fail error.forbidden("Only staff may rename another account.")
+  }
+
+  Accounts.rows().where("id = {id}")
 }
 
 pub fn account_id(caller: SignedIn<Login>) -> Int { caller.id.account_id }

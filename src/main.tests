@@ -651,20 +651,137 @@ fn Quilter.labels(self, swap: Int) -> List<(Text, List<Text>)> {
   packed.map(one => (copy one.member.name, one.blocks.map(block => copy block.maker_name)))
 }
 
-fn rename_in_database(id: Int, name: Str) {
-  with db.Pool = db.new_pool(), Db = test_db.of_scene() {
-    db.transaction(tx => tx.execute("update account set name = {name} where id = {id}"))
-  }
+fn Quilter.rename(self, id: Int, name: Str) -> Reply {
+  @client.put("/accounts/{id}/name", json.object().text("name", name).finish())
+}
+
+fn staff() -> Quilter { Quilter { id: 1, client: admin() } }
+
+// An open swap with a cap of 1, whose members each register `count` blocks.
+fn gather_named(names: [Str], count: Int) -> Gathering {
+  Gathering { swap, host, members: _ } = gather(1, [])
+  Gathering { swap, host, members: names.map(name => add_member(swap, name, count)) }
+}
+
+fn stored_accounts() -> List<List<Text?>> {
+  test_db.rows("select id, name, role, token_hash::text from account order by id")
+}
+
+test "a quilter renames herself, and keeps her token and her role" {
+  with_server(() => {
+    ann = add_quilter("Ann")
+    for _ in 0..2 {
+      renamed = ann.rename(ann.id, "Anne")
+      expect renamed.status() == 200
+      expect renamed.body == json.object().int("id", ann.id).text("name", "Anne").finish()
+    }
+
+    expect ann.client.get("/swaps").status() == 200
+    expect ann.client.post("/accounts", `{"name":"New","role":"quilter"}`).status() == 403
+  })
+}
+
+test "a new name is in the member list, and then on the envelopes" {
+  with_server(() => {
+    Gathering { swap, host, members } = gather_named(["Ann", "Bo"], 1)
+    (ann, bo) = (members[0], members[1])
+    expect ann.rename(ann.id, "Anne").status() == 200
+    expect host.member_names(swap) == ["Anne", "Bo"] and host.counts(swap) == [(1, 0, 0), (1, 0, 0)]
+
+    expect host.close(swap).status() == 200
+    expect host.labels(swap) == [("Anne", ["Bo"]), ("Bo", ["Anne"])]
+    expect host.envelopes(swap) == [(bo.block_ids(swap), []), (ann.block_ids(swap), [])]
+  })
+}
+
+test "staff rename any account, and the name shows in each of its open swaps" {
+  is_admin = each(true, false)
+  with_server(() => {
+    Gathering { swap, host, members } = gather_named(["Bo"], 0)
+    (bo, other) = (members[0], host.add_swap(1).int_at("id"))
+    _ = bo.join(other)
+    clerk = if is_admin { staff() } else { add_quilter("clerk", "staff") }
+    renamed = clerk.rename(bo.id, "Beau")
+    expect renamed.status() == 200 and renamed.int_at("id") == bo.id
+    expect bo.member_names(swap) == ["Beau"] and bo.member_names(other) == ["Beau"]
+
+    expect bo.rename(bo.id, "Bo").status() == 200
+    expect bo.member_names(swap) == ["Bo"] and bo.member_names(other) == ["Bo"]
+  })
+}
+
+test "nobody else renames a quilter, or learns whether an account exists" {
+  with_server(() => {
+    Gathering { swap, host, members } = gather_named(["Ann", "Bo"], 0)
+    (ann, bo, before) = (members[0], members[1], stored_accounts())
+    refused = bo.rename(ann.id, "Anne")
+    for reply in [
+      refused,
+      host.rename(ann.id, "Anne"),
+      bo.rename(999999, "Anne"),
+      bo.rename(ann.id, ""),
+    ] {
+      expect reply.status() == 403 and reply.body == refused.body
+    }
+
+    expect anonymous().put("/accounts/{ann.id}/name", `{"name":"Anne"}`).status() == 401
+    expect staff().rename(999999, "Anne").status() == 404
+    expect host.member_names(swap) == ["Ann", "Bo"] and stored_accounts() == before
+  })
+}
+
+test "a new name has 1 to 100 characters, and comes with no other field" {
+  with_server(() => {
+    Gathering { swap, host, members } = gather_named(["Ann"], 0)
+    (ann, before) = (members[0], stored_accounts())
+    for name in ["", "x".repeat(101), "a\0b"] { expect ann.rename(ann.id, name).status() == 400 }
+    for body in [`{}`, `{"name":null}`, `{"name": "Anne", "role": "staff"}`] {
+      expect ann.client.put("/accounts/{ann.id}/name", body).status() == 400
+    }
+
+    expect host.member_names(swap) == ["Ann"] and stored_accounts() == before
+    for name in ["é".repeat(100), "A"] {
+      expect ann.rename(ann.id, name).status() == 200 and host.member_names(swap) == [name]
+    }
+  })
+}
+
+test "two makers with the same name are still told apart" {
+  with_server(() => {
+    Gathering { swap, host, members } = gather_named(["Ann", "Bo", "Cy"], 2)
+    (ann, bo, cy) = (members[0], members[1], members[2])
+    expect cy.rename(cy.id, "Ann").status() == 200 and host.close(swap).status() == 200
+    expect host.labels(swap)[1] == ("Bo", ["Ann", "Ann"])
+    envelope = host.client.get("/swaps/{swap}/envelopes/{bo.id}")
+    expect [0, 1].map(at => envelope.int_at("blocks.{at}.maker_id")) == [ann.id, cy.id]
+  })
+}
+
+test "a rename leaves a closed swap as it was, and reaches one that closes later" {
+  with_server(() => {
+    Gathering { swap, host, members } = gather_named(["Ann", "Bo"], 1)
+    (ann, later) = (members[0], host.add_swap(1).int_at("id"))
+    for member in members { _ = (member.join(later), member.register(later, ["Star"])) }
+    expect host.close(swap).status() == 200
+    paths = ["members", "envelopes", "envelopes/{ann.id}", "envelopes/{members[1].id}"]
+    before = paths.map(path => host.client.get("/swaps/{swap}/{path}").body)
+
+    expect ann.rename(ann.id, "Anne").status() == 200
+    expect host.close(swap).status() == 200 and host.close(later).status() == 200
+    expect paths.map(path => host.client.get("/swaps/{swap}/{path}").body) == before
+    expect host.labels(swap) == [("Ann", ["Bo"]), ("Bo", ["Ann"])]
+    expect host.labels(later) == [("Anne", ["Bo"]), ("Bo", ["Anne"])]
+  })
 }
 
 test "a swap from before renaming keeps the names that it closed with" {
   test_db.run(main, database.Migrations.steps[..32], inserts: [old_rows, old_deal], () => {
-    host = Quilter { id: 1, client: admin() }
-    rename_in_database(2, "Anne")
+    host = staff()
+    expect host.rename(2, "Anne").status() == 200
     expect host.member_names(1) == ["ann", "bo"] and host.member_names(2) == ["Anne", "bo"]
     expect host.close(1).status() == 200 and host.close(2).status() == 200
 
-    rename_in_database(3, "Beau")
+    expect host.rename(3, "Beau").status() == 200
     expect host.labels(1) == [("ann", ["bo"]), ("bo", ["ann"])]
     expect host.labels(2) == [("Anne", ["bo"]), ("bo", ["Anne"])]
   })
@@ -1137,6 +1254,7 @@ test "a stolen staff token can't get itself a new one once it's been replaced" {
 
 table valid_body(pattern: Str) -> Str {
   "/accounts"                => `{"name":"New","role":"staff"}`
+  "/accounts/:id/name"       => `{"name":"New"}`
   "/swaps"                   => `{"name":"New","cap":1}`
   "/swaps/:swap_id/cap"      => `{"cap":2}`
   "/swaps/:swap_id/blocks"   => `{"descriptions":["New"]}`
@@ -1280,12 +1398,13 @@ fn set_up_guild(name: Str) -> Customer {
   _ = host.check_in(open, [spare], "expected")
   _ = members[0].withdraw(open, spare)
   _ = host.close(closed)
+  _ = host.rename(host.id, "{name} the host")
   _ = host.client.get("/swaps/{closed}/envelopes/{members[0].id}")
   (one, two) = (members[0], members[1])
   Customer {
     people: [host.client, one.client, two.client],
     staff: [admin()],
-    staff_only: ["/accounts/*"],
+    staff_only: ["/accounts", "/accounts/:id/token"],
     refused: [
       (one.client, "/swaps/:swap_id/cap"),
       (one.client, "/swaps/:swap_id/check-in"),
@@ -1294,6 +1413,8 @@ fn set_up_guild(name: Str) -> Customer {
       (one.client, "/swaps/:swap_id/envelopes/*"),
     ],
     never_changes: [
+      ([host.client, one.client], "select account::text from account where id = {two.id}"),
+      ([one.client], "select id, role, token_hash::text from account where id = {one.id}"),
       ([one.client, admin()], "select * from swap where host_id = {host.id}"),
       ([one.client, admin()], "select * from block where maker_id = {two.id}"),
       ([one.client, admin()], "select * from member where account_id = {two.id}"),
@@ -1301,6 +1422,7 @@ fn set_up_guild(name: Str) -> Customer {
       ([host.client, one.client, admin()], "select * from member where swap_id = {closed}"),
       ([host.client, one.client, admin()], "select * from block where swap_id = {closed}"),
       ([host.client, one.client, admin()], "select * from allocation where swap_id = {closed}"),
+      ([host.client, one.client, admin()], "select * from name_at_close where swap_id = {closed}"),
     ],
     never_sees: [
       ([one.client, admin()], "select description from block where maker_id = {two.id}"),
