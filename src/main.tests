@@ -78,7 +78,13 @@ fn Quilter.statuses(self, swap: Int) -> List<Text> {
   json.decode<Listed<SentBlock>>(@blocks(swap).body).items.map(block => copy block.status)
 }
 
-data Counted is Json { id: Int, blocks_sent: Int, blocks_expected: Int, blocks_set_aside: Int }
+data Counted is Json {
+  id: Int,
+  name: Text,
+  blocks_sent: Int,
+  blocks_expected: Int,
+  blocks_set_aside: Int,
+}
 
 // How many of each member's blocks have arrived, are expected and are set aside.
 fn Quilter.counts(self, swap: Int) -> List<(Int, Int, Int)> {
@@ -636,12 +642,11 @@ test "swaps from before check-in have every block arrived, and a closed one keep
 
 // ## Names
 
-data Named is Json { name: Text }
-data Credited is Json { maker_name: Text }
-data Labeled is Json { member: Named, blocks: List<Credited> }
+data Credited is Json { maker_id: Int, maker_name: Text }
+data Labeled is Json { member: Counted, blocks: List<Credited> }
 
 fn Quilter.member_names(self, swap: Int) -> List<Text> {
-  members = json.decode<Listed<Named>>(@client.get("/swaps/{swap}/members").body).items
+  members = json.decode<Listed<Counted>>(@client.get("/swaps/{swap}/members").body).items
   members.map(member => copy member.name)
 }
 
@@ -917,6 +922,7 @@ test "if only one member's blocks have arrived, they're all surplus" {
 // These are positions in the list of people, and the first is the host.
 type Person = Int where 0 <= it <= 3
 type Few = Int where 1 <= it <= 3
+type NameNumber = Int where 0 <= it <= 9
 type Status = expected | arrived | set_aside
 
 type Action =
@@ -926,6 +932,7 @@ type Action =
   | withdraw(Person, Person)  // The oldest of the second one's blocks.
   | set_cap(Person, Few)
   | check_in(Person, Person, Few, Status)  // Up to that many of the second one's oldest blocks.
+  | rename(Person?, Person, NameNumber)    // By staff, if the first is none.
   | preview(Person)
   | close(Person, Bool)  // Whether to go without the expected blocks.
 
@@ -936,6 +943,7 @@ data ModelBlock { id: Int, maker: Int, status: Status }
 data Model {
   cap: Int,
   check_in: Bool,
+  names: List<Text>,  // What each person goes by in this swap.
   members: Set<Int> = Set(),
   blocks: List<ModelBlock> = [],
   is_closed: Bool = false,
@@ -1055,6 +1063,12 @@ fn Model.act(edit self, action: Action, people: [Quilter], swap: Int) {
         if status == 200 and chosen.has(block.id) { block.status = marked }
       }
     }
+    :rename(by, renamed, number) => {
+      (caller, name) = (if by is some(who) { copy people[who] } else { staff() }, "name {number}")
+      is_allowed = by is none or by == some(renamed)
+      expect caller.rename(people[renamed].id, name).status() == if is_allowed { 200 } else { 403 }
+      if is_allowed and not @is_closed { @names[renamed] = name }
+    }
     :preview(who) => {
       reply = people[who].preview(swap)
       expect reply.status() == @status(who == 0, 200)
@@ -1089,6 +1103,7 @@ fn Model.expect_shown(self, people: [Quilter], swap: Int) {
   members = json.decode<Listed<Counted>>(host.client.get("/swaps/{swap}/members").body).items
   expect members == @members.keys().sorted().map(who => Counted {
     id: people[who].id,
+    name: @names[who],
     blocks_sent: @count(who, :arrived),
     blocks_expected: @count(who, :expected),
     blocks_set_aside: @count(who, :set_aside),
@@ -1099,15 +1114,27 @@ fn Model.expect_shown(self, people: [Quilter], swap: Int) {
     == @blocks.map(block => (block.id, people[block.maker].id, block.status.name))
 }
 
+fn Model.expect_labeled(self, people: [Quilter], envelopes: Str) {
+  names = Map.of(@members.keys(), who => (people[who].id, copy @names[who]))
+  for envelope in json.decode<Listed<Labeled>>(envelopes).items {
+    expect names.get(envelope.member.id) == some(envelope.member.name)
+    expect envelope.blocks.all(block => names.get(block.maker_id) == some(block.maker_name))
+  }
+}
+
 // Each run ends with a close and the same actions again, so both open and closed swaps get them.
 fn expect_as_modeled(check_in: Bool, opening: [Action], actions: Actions) {
   with_server(() => {
-    people = ["host", "ann", "bo", "cy"].map(name => add_quilter(name))
+    names: List<Text> = ["host", "ann", "bo", "cy"]
+    people = names.map(name => add_quilter(name))
     added = if check_in { people[0].add_check_in_swap(2) } else { people[0].add_swap(2) }
     swap = added.int_at("id")
-    var model = Model { cap: 2, check_in }, envelopes: Text? = none
+    var model = Model { cap: 2, check_in, names }, envelopes: Text? = none
     closing: List<Action> = [:preview(0), :close(0, false), :close(0, true)]
-    for action in opening + actions + closing + actions + closing {
+
+    // Repeating the actions only repeats their names, so this one comes only after the close.
+    renaming: List<Action> = [:rename(none, 1, 0)]
+    for action in opening + actions + closing + renaming + actions + closing {
       model.act(action, people, swap)
       model.expect_shown(people, swap)
       if not model.is_closed { continue }
@@ -1115,6 +1142,7 @@ fn expect_as_modeled(check_in: Bool, opening: [Action], actions: Actions) {
       shown = people[0].client.get("/swaps/{swap}/envelopes").body
       if envelopes is none {
         expect_fair_envelopes(people[0], swap)
+        model.expect_labeled(people, shown)
         envelopes = shown
       }
 
@@ -1184,6 +1212,54 @@ test "a change that races a close is dealt with the rest, or refused" {
 
     expect stored_allocations().size == blocks
     expect_fair_envelopes(host, swap)
+  })
+}
+
+test "a rename that races a close is on all of the envelopes or none, for good" {
+  set_time_limit(120s)
+  closing_at = each(0, 1)
+  with_server(() => {
+    Gathering { swap, host, members } = gather_named(["Ann", "Bo"], 1)
+    ann = members[0]
+    seen = simulate(only: [], () => tasks.map_index(2, at => {
+      if at != closing_at {
+        expect ann.rename(ann.id, "Anne").status() == 200
+        return none
+      }
+
+      expect host.close(swap).status() == 200
+      some(host.labels(swap))
+    }))
+
+    name = host.member_names(swap)[0]
+    expect name == "Ann" or name == "Anne"
+    expect host.labels(swap) == [(name, ["Bo"]), ("Bo", [name])]
+    expect seen[closing_at] == some(host.labels(swap))
+  })
+}
+
+// Each holds their own account's lock and wants the other's, so one may have to start again.
+test "two staff can rename each other at once" {
+  set_time_limit(120s)
+  with_server(() => {
+    clerks = [add_quilter("one", "staff"), add_quilter("two", "staff")]
+    statuses = simulate(only: [], () => tasks.map_index(2, at => {
+      clerks[at].rename(clerks[1 - at].id, "by {at}").status()
+    }))
+
+    expect statuses == [200, 200]
+    expect test_db.rows("select name from account order by id") == [["admin"], ["by 1"], ["by 0"]]
+  })
+}
+
+test "a retried rename doesn't undo a later one" {
+  with_server(() => {
+    Gathering { swap, host, members } = gather_named(["Ann"], 0)
+    ann = members[0]
+    retrier = Quilter { id: ann.id, client: ann.client.with_header("idempotency-key", "k") }
+    first = retrier.rename(ann.id, "Anne")
+    expect first.status() == 200 and staff().rename(ann.id, "Anna").status() == 200
+    expect retrier.rename(ann.id, "Anne").body == first.body and host.member_names(swap) == ["Anna"]
   })
 }
 
