@@ -53,11 +53,20 @@ def run_swap():
     assert not preview["has_deal"] and preview["least_cap"] == LEAST_CAP
     assert call(host, "POST", f"{swap}/close", status=409)["code"] == "no_deal"
     call(host, "PUT", f"{swap}/cap", {"cap": LEAST_CAP})
+
+    # The first new name is in time for the envelopes, and the second isn't.
+    names = {account: LONGEST[:100] for account in sent}
+    renamed, token, _ = members[0]
+    names[renamed] = "\U0001faa1" * 100
+    call(token, "PUT", f"/accounts/{renamed}/name", {"name": names[renamed]})
     assert call(host, "POST", f"{swap}/close") == call(host, "POST", f"{swap}/close")
+    call(token, "PUT", f"/accounts/{renamed}/name", {"name": "Late"})
+    assert {m["id"]: m["name"] for m in every_item(host, f"{swap}/members")} == names
 
     for envelope in every_item(host, f"{swap}/envelopes"):
         owner, blocks = envelope["member"]["id"], envelope["blocks"]
-        assert len(blocks) == sent.pop(owner)
+        assert len(blocks) == sent.pop(owner) and envelope["member"]["name"] == names[owner]
+        assert all(block["maker_name"] == names[block["maker_id"]] for block in blocks)
         assert all(makers.pop(block["id"]) == block["maker_id"] != owner for block in blocks)
         assert max(collections.Counter(block["maker_id"] for block in blocks).values()) <= LEAST_CAP
     assert not sent and not makers
