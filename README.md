@@ -32,12 +32,16 @@ runs a swap on a new database:
     api $ann POST /swaps/1/close
     api $ann GET /swaps/1/envelopes
 
+When you upgrade from a build without renaming, stop it first. Once the new build has migrated the
+database, the old one can't close a swap that has members, and won't start again.
+
 ## Routes
 Each takes a bearer token. A member's id is their account's.
 
 | Route | Who | What it does |
 |-|-|-|
 | `POST /accounts` | Staff | Adds an account: `name`, and a `role` of `quilter` or `staff` |
+| `PUT /accounts/:id/name` | Staff, that account | Changes its `name` |
 | `POST /accounts/:id/token` | Staff | Gives it a token, and ends the last one that it was given |
 | `POST /swaps` | Anyone | Starts a swap, as its host: `name`, `cap`, and optionally `check_in` |
 | `GET /swaps`, `GET /swaps/:id` | Anyone | Shows swaps. An open one's `closed_at` is null |
@@ -66,6 +70,8 @@ Each takes a bearer token. A member's id is their account's.
   null if no cap would do. `waiting_for` has a `member_id` and `count` for each member with expected
   blocks. `surplus` has the fewest blocks to set aside for a deal at the present cap, as a
   `member_id` and `block_ids`. Each is taken from whoever has the most left, highest ids first.
+- A new name shows in open swaps, and on their envelopes when they close. A swap that's already
+  closed keeps the names that it closed with, in its member list and on its envelopes.
 - A list has `items`. If there are more, pass its `next` as `?after=`.
 - Send an `Idempotency-Key` header to retry a new swap or batch without adding it twice.
 - `GET /healthz` needs no token, and doesn't ask the database.
@@ -109,6 +115,8 @@ Of the routes (src/main.stet, src/closing.stet, src/preview.stet and src/access.
 - In an open swap, the check for registering lets through just those whom its lookup finds to be
   members. Those for withdrawing and for leaving let the host through, and anyone in a swap without
   check-in. They let others through just when their lookup finds no block that the host has.
+- The check for renaming lets through just staff and the account itself, and refuses those only if
+  the check of their token fails.
 
 **The proofs stop at the SQL and the JSON.** They don't show that a statement reads, locks or writes
 the right rows, that a reply shows what it should, or that a token leads to the right account. Nor
@@ -119,7 +127,7 @@ These hold for other programs' writes too, short of changing the schema or turni
 - The stored envelopes keep the rules of a deal, with every arrived block and no other, and an open
   swap has none.
 - A closed swap's cap, members, blocks, statuses and allocations never change, and no swap is
-  deleted. The names on an envelope are the accounts' current ones, which no route changes.
+  deleted. It has a saved name for each member, which never changes either.
 - A swap's `check_in` never changes, and nor does anything about a block but its status.
 - The quotas in NOTES.md.
 
@@ -129,6 +137,9 @@ These hold for other programs' writes too, short of changing the schema or turni
   requests are compared with a plain model, which looks for a deal by brute force.
 - That a check-in which races a close or a withdrawal is wholly before it, or refused.
 - That swaps from before check-in have every block arrived, and keep their deals.
+- That a rename changes one account's name and nothing else, and nothing at all if it's refused.
+- That a closed swap shows the names that it closed with, even if a rename races the close, or it
+  was closed by a build without renaming.
 - Who may call each route, and that one swap's people can't reach another's data.
 - That no route saves a change once its token has been replaced. A read that's already on its way
   may still be answered.
