@@ -78,8 +78,10 @@ Each takes a bearer token. A member's id is their account's.
 
 ## What's proved, and what isn't
 ### Proved
-Of dealing (src/allocation.stet and src/dealer.stet), for any batches and any cap:
-- Each block goes in exactly one envelope, under its maker's name. Everyone gets as many as they
+A batch here is all of one member's arrived blocks.
+
+**Dealing** (src/allocation.stet and src/dealer.stet), for any batches and any cap:
+- Each block goes in exactly one envelope, credited to its maker. Everyone gets as many as they
   sent, none of their own, and no more than the cap from one maker.
 - It says that there's no deal only if no way of filling the envelopes keeps those rules.
 - The makers that it then names each have a batch, are named once, and together sent more than the
@@ -87,40 +89,50 @@ Of dealing (src/allocation.stet and src/dealer.stet), for any batches and any ca
   the cap from each maker but its owner. A smaller group may be too much as well.
 - It always finishes, and can't crash unless it runs out of stack or memory.
 
-That takes a cap of at least 1 and one batch for each maker, which are checked on every call.
+Dealing needs a cap of at least 1 and one batch for each maker, which are checked on every call.
 
-Of the preview (src/forecast.stet and src/preview.stet), for any batches and any cap:
-- `has_deal` is true exactly when dealing finds a deal.
-- Dealing finds one at `least_cap` and every higher cap, and at no lower one. If it's null, dealing
-  finds one at no cap.
-- Dealing finds one once `surplus` is taken out of the batches, and none if fewer blocks are,
-  whoever's they are. `surplus` has the ends of the batches, taken from whoever has the most left,
-  and from the last of those on a tie.
+**The preview** (src/forecast.stet and src/preview.stet), for any batches and any cap:
+- `has_deal` is true exactly when a deal exists.
+- A deal exists at `least_cap` and every higher cap, and at no lower one. If it's null, no cap would
+  do.
+- A deal exists once `surplus` is set aside, and none would if fewer blocks were, whoever's they are.
+- Each block in `surplus` comes from the end of the largest batch that's left, or of the last such
+  batch on a tie.
 
-That it can't crash is only tested. So are `waiting_for`, that the batches are read in id order, and
-that a member with no arrived blocks, who then has no batch, makes no difference.
+That the preview can't crash is only tested. So are `waiting_for`, that members and blocks are taken
+in id order, and that a member with no arrived blocks makes no difference.
 
-Of the routes (src/main.stet, src/closing.stet, src/preview.stet and src/access.stet):
-- `Closer.close`, which saves a deal, is only ever given what dealing made of the blocks and the cap
-  that were read in the same transaction, which also locked the swap and found it open and the caller
-  its host. Closing an open swap always deals, unless the request fails. If a deal is found, it can't
-  succeed without saving it. If there's none, it makes a refusal from the makers that dealing named.
-- Closing only deals if its lookup finds no expected block or the host said to go without them, and
-  only makes the `blocks_expected` refusal otherwise.
-- A preview is worked out from the batches that were read for it, and the swap's cap.
-- The checks in front of the cap, checking in, the preview, the close and the envelopes let the host
-  through and nobody else, and the one for removing a member lets through nobody but the host and
-  that member. The checks for the cap, joining, leaving, registering, withdrawing, checking in and
-  the preview refuse a closed swap, and the one for envelopes refuses an open one.
-- In an open swap, the check for registering lets through just those whom its lookup finds to be
-  members. Those for withdrawing and for leaving let the host through, and anyone in a swap without
-  check-in. They let others through just when their lookup finds no block that the host has.
-- The check for renaming lets through just staff and the account itself, and refuses those only if
-  the check of their token fails.
+**Closing** (src/main.stet and src/closing.stet):
+- A deal is only saved for the host of an open swap. It's exactly what dealing made of the blocks and
+  the cap that were read in the same transaction.
+- A close of an open swap can't succeed without trying to deal, or without saving a deal that it
+  finds. If there's none, its refusal is made from the makers that dealing named.
+- It only deals if no expected block was found, or the host said to go without them. It never gives
+  `blocks_expected` in those cases.
 
-**The proofs stop at the SQL and the JSON.** They don't show that a statement reads, locks or writes
-the right rows, that a reply shows what it should, or that a token leads to the right account. Nor
-do they show that a route other than closing uses the right check.
+That a close doesn't fail for some other reason, when a deal exists, is only tested.
+
+**Who may do what** (src/access.stet). Each of these has a check, which is proved to allow just this:
+
+| To | The swap has to be | The caller has to be |
+|-|-|-|
+| Set the cap, check in or preview | Open | The host |
+| Close | Open or closed | The host |
+| See envelopes | Closed | The host |
+| Join | Open | Anyone |
+| Register blocks | Open | A member |
+| Remove a member | Open | The host or that member. In a check-in swap, only the host if any of the member's blocks is arrived or set aside |
+| Withdraw a block | Open | In a check-in swap, the host if the block is arrived or set aside. That only its maker or the host can withdraw a block is only tested |
+| Rename an account | | Staff or that account, with a token that hasn't been replaced |
+
+**What the proofs leave out.** They take what they're given on trust, so these are only tested:
+- That a request is read correctly, and that the checks are told who is really calling, and whether
+  they're staff.
+- That each route, apart from closing, uses its check. Listing members or blocks, adding accounts and
+  issuing tokens have no proved check.
+- That the SQL reads, locks and writes the right rows. That includes finding the batches, who's a
+  member, which blocks are expected or with the host, and whether a token has been replaced.
+- That a reply shows the answer that was worked out, with the right names.
 
 ### Checked by the database on every commit
 These hold for other programs' writes too, short of changing the schema or turning off its triggers.
