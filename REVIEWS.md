@@ -1,7 +1,19 @@
 # Reviews
 
 ## 2027-01-06, of dcd0002 (renaming)
-**No bug found.**
+One bug, which takes a direct write to the database. I found none through the routes alone.
+
+### Bug: another program can add a member and an envelope to a closed swap
+- **Input.** Ann and Bo register one block each in a swap with cap 1, and the host closes it. Cy has
+  an account, and never joined. As the app's own database user, with the swap's id and Cy's, run
+  `insert into name_at_close values (SWAP, CY, 'Cy')`.
+- **Right answer.** The insert is refused, as one into `member` is, and the swap still has just Ann
+  and Bo. Rule 5 in NOTES.md says that a closed swap's members and envelopes never change. README.md
+  says that the database keeps its members from changing "for other programs' writes too".
+- **What it did.** The insert was committed. `GET /swaps/SWAP/members` went from Ann and Bo to Ann,
+  Bo and Cy. The envelopes gained an empty one for Cy, and `GET /swaps/SWAP/envelopes/CY` went from
+  404 to 200. Deleting the row is refused, so she stays. An id with no account, 999999, was added in
+  the same way. Ann and Bo each still had one block.
 
 ### What I tried
 All on the running program, with Postgres 15.
@@ -12,6 +24,8 @@ All on the running program, with Postgres 15.
   and all 44 swaps that closed had fair envelopes, which never changed.
 - Killing the server during the largest close, which left the swap open with nothing dealt. Upgrading
   from the build before renaming, which kept a closed swap's envelopes.
+- Direct writes to a closed swap's cap, members, statuses, allocations and names. All but the one
+  above were refused.
 - A search for batch sizes that are slow to deal or preview, on a copy of the algorithm. Its two
   worst swaps, and one of 50,000 blocks, ran under several states of Postgres's statistics. With
   three or four servers sharing the machine, closes took 3 to 8 s, and previews at most 0.1 s.
