@@ -1,5 +1,52 @@
 # Reviews
 
+## 2027-01-06, of 4ed32ad (a second look at the same code)
+One new bug, which the routes alone can reach. The bug in the review below is still open too.
+
+### Bug: a large swap that has a deal can fail to close, depending on the swaps before it
+- **Input.** Both cases use the swap from test/largest_swap.py. Its 500 members join in order, and
+  36 register 1,000 blocks each, the next 80 register 31, and the last 384 register 30. The host
+  isn't a member, and sends `POST /swaps/:id/close`. Postgres 15 has autovacuum on.
+  1. *Through the routes alone.* On a new database, run and close 9 swaps with cap 1. The first 12
+     of those quilters join each, and the first 6 register one block. Wait until autovacuum has
+     analyzed `block`, which takes up to a minute. Then fill the large swap, with cap 18, and close
+     it straight away. Filling it took 18 s.
+  2. *With fresh statistics.* The database has 5,000 open swaps. The first 30 of those quilters are
+     in each, and the first 2 have one block. I loaded these by SQL, with the triggers on. Fill the
+     large swap through the routes, with cap 21, run `analyze`, and close it.
+- **Right answer.** 200, with the blocks dealt. The preview says `has_deal`, with a `least_cap` of
+  18. SPEC.md says that if a deal exists the service has to find it, and so do rules 4 and 8 in
+  NOTES.md. README.md says that this swap closes in 3 to 4 seconds, and tests that on stale
+  statistics.
+- **What it did.** After 31 s it answered 503, "it may have been done, so check before you try
+  again". The swap stayed open with nothing dealt, so no data was lost. The log says that Postgres
+  didn't answer `commit` in time.
+  1. Two closes in a row failed. Autovacuum had run again by the third, which took 4 to 5 s. I saw
+     that twice, once with nothing else running.
+  2. It never closed. All four tries failed, including after `vacuum analyze`, a restart of the
+     server, and raising the cap to 1,000. With 3,000 earlier swaps of 60 members and 3 blocks, both
+     of two tries failed.
+- **How often.** Most histories are fine. Of 40 random ones, each followed by a swap of about 50,000
+  blocks, one got the 503, one took 15 s, and the rest took 2 to 5 s. In every slow case, the
+  earlier swaps had more members than blocks. Case 1 didn't fail with 26 swaps of 8 members and 2
+  blocks, or 6 of 30 and 10, so keep to its numbers.
+
+### What else I tried, with nothing found
+- After those 40 histories: joining, registering, checking in, removing a member, previewing, and
+  reading members, blocks and envelopes. None took over about a second.
+- Two copies of the server on one database: the same key at both at once, a race for an account's
+  last three swaps, paging while blocks were withdrawn, and 5,000 previews during check-ins.
+- 150 small swaps on two copies, with their database connections ended several times a second, and
+  each 503 retried under its key. Nothing was added twice, and every deal was fair.
+- A dump and restore, which kept those envelopes and the triggers.
+- Repeats after a token was replaced, a block withdrawn or a member removed. Odd methods, `limit`s
+  and spellings of `without_expected`, and 3,000 wrong tokens.
+- 48 stalled uploads to a swap, which didn't delay its close, and 40 large replies left unread.
+- Variety at a loose cap, and another search for batches that are slow to deal, which also varied
+  the members' order. Its worst with a deal closed in 4 s, and its worst without was refused in 0.2.
+
+I have nothing to add to the list below for the owner, and didn't check README.md's "Proved" again.
+
 ## 2027-01-06, of dcd0002 (renaming)
 One bug, which takes a direct write to the database. I found none through the routes alone.
 
