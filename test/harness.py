@@ -1,5 +1,7 @@
 """Starts the built program, and times the calls that a script makes to it."""
 import collections
+import contextlib
+import itertools
 import json
 import os
 import re
@@ -12,7 +14,10 @@ import urllib.request
 ADMIN = secrets.token_hex(16)
 LONGEST = "\U0001f9f5" * 200
 
+UNEVEN = [1000] * 36 + [31] * 80 + [30] * 384  # 500 members and 50,000 blocks
+
 slowest = collections.defaultdict(float)
+schemas = (f"scene_{os.getpid()}_{number}" for number in itertools.count())
 
 
 def call(token, method, path, body=None, status=200):
@@ -57,6 +62,47 @@ def add_swap(host, cap, **more):
     return "/swaps/%d" % call(host, "POST", "/swaps", body, 201)["id"]
 
 
+def fill_swap(host, cap, quilters, sent):
+    """Adds a swap that the first of the quilters join in order, with a batch for each of `sent`."""
+    swap = add_swap(host, cap)
+    for (_, token), count in zip(quilters, sent):
+        call(token, "POST", f"{swap}/members", status=204)
+        if count:
+            call(token, "POST", f"{swap}/blocks", {"descriptions": ["Star"] * count}, 201)
+    return swap
+
+
+def load_swaps(count, host_id, cap, member_ids, sent):
+    """Like `fill_swap`, but writes that many straight to the database. It returns the last."""
+    batches = f"unnest(array{member_ids[:len(sent)]}, array{sent}) batch (maker_id, size)"
+    return "/swaps/" + psql(f"""
+        with added as (
+          insert into swap (host_id, name, cap)
+          select {host_id}, 'Stars', {cap} from generate_series(1, {count}) returning id),
+        joined as (insert into member select id, maker_id from added, {batches} order by 1, 2),
+        registered as (
+          insert into block (swap_id, maker_id, description)
+          select id, maker_id, 'Star' from added, {batches}, generate_series(1, size) order by 1, 2)
+        select max(id) from added""")
+
+
+def close_in_time(host, swap):
+    began = time.monotonic()
+    reply = call(host, "POST", f"{swap}/close")
+    seconds = time.monotonic() - began
+    print(f"{seconds:6.2f} s  to close", flush=True)
+    assert seconds < 10, f"closing took {seconds:.1f} s"
+    return reply
+
+
+def expect_fair(envelopes, cap, member_ids, sent):
+    assert [(e["member"]["id"], len(e["blocks"])) for e in envelopes] == list(zip(member_ids, sent))
+    assert len({block["id"] for envelope in envelopes for block in envelope["blocks"]}) == sum(sent)
+    for envelope in envelopes:
+        makers = collections.Counter(block["maker_id"] for block in envelope["blocks"])
+        assert envelope["member"]["id"] not in makers and all(n <= cap for n in makers.values())
+
+
 def wait_until_up(server):
     deadline = time.monotonic() + 60
     while True:
@@ -65,6 +111,23 @@ def wait_until_up(server):
         except OSError:
             assert server.poll() is None and time.monotonic() < deadline, "the server didn't start"
             time.sleep(0.1)
+
+
+@contextlib.contextmanager
+def new_server():
+    """Runs the program in a new schema, so with no rows, statistics or cached plans."""
+    schema, url = next(schemas), os.environ["DATABASE_URL"]
+    psql(f"create schema {schema}")
+    os.environ["PGOPTIONS"] = f"-c search_path={schema}"  # for psql
+    url += f"{'&' if '?' in url else '?'}schema={schema}"
+    settings = {**os.environ, "ADMIN_TOKEN": ADMIN, "DATABASE_URL": url}
+    server = subprocess.Popen([os.environ["PROGRAM"]], env=settings)
+    try:
+        wait_until_up(server)
+        yield
+    finally:
+        server.terminate()
+        server.wait()
 
 
 def run_small_swap():
@@ -88,18 +151,15 @@ def run_small_swap():
 
 def run(scenes, limits):
     """Runs each scene on stale statistics, and fails if a route takes its limit of seconds."""
-    server = subprocess.Popen([os.environ["PROGRAM"]], env={**os.environ, "ADMIN_TOKEN": ADMIN})
     try:
-        wait_until_up(server)
-        run_small_swap()
-        for scene in scenes:
-            scene()
+        with new_server():
+            run_small_swap()
+            for scene in scenes:
+                scene()
         counted = psql("select reltuples from pg_class where oid = 'block'::regclass")
         assert counted == "30", f"the statistics weren't stale, since they count {counted} blocks"
         for route, limit in limits.items():
             assert 0 < slowest[route] < limit, (route, slowest[route])
     finally:
-        server.terminate()
-        server.wait()
         for route, seconds in sorted(slowest.items()):
             print(f"{seconds:6.2f} s  {route}")

@@ -3,9 +3,7 @@
 import collections
 import concurrent.futures
 
-from harness import LONGEST, add_quilter, add_swap, call, every_item, run
-
-SENT = [1000] * 36 + [31] * 80 + [30] * 384  # 500 members and 50,000 blocks
+from harness import LONGEST, UNEVEN, add_quilter, add_swap, call, every_item, run
 
 # The 36 large batches put 14,000 blocks in the small envelopes, and need room for 22,000 in each
 # other's, where there are 36 * 35 shares.
@@ -39,7 +37,7 @@ def run_swap():
     call(host, "DELETE", f"{swap}/members/{leaver}", status=204)
 
     with concurrent.futures.ThreadPoolExecutor(8) as pool:
-        members = list(pool.map(take_part, SENT))
+        members = list(pool.map(take_part, UNEVEN))
 
     assert "500 members" in call(host, "POST", f"{swap}/members", status=409)["error"]
     one_more = {"descriptions": ["Star"]}
