@@ -13,6 +13,7 @@ import urllib.request
 
 ADMIN = secrets.token_hex(16)
 LONGEST = "\U0001f9f5" * 200
+TABLES = ["account", "swap", "member", "block", "allocation", "name_at_close"]
 
 UNEVEN = [1000] * 36 + [31] * 80 + [30] * 384  # 500 members and 50,000 blocks
 
@@ -130,12 +131,15 @@ def new_server():
         server.wait()
 
 
-def run_small_swap():
-    """Leaves Postgres with statistics, and cached plans, that know nothing of the large swap."""
-    # Otherwise Postgres may refresh them partway through a run, which would hide a bad plan.
-    for table in ["account", "swap", "member", "block", "allocation", "name_at_close"]:
+def stop_autovacuum():
+    """Otherwise it may refresh the statistics partway through a run, and hide a bad plan."""
+    for table in TABLES:
         psql(f"alter table {table} set (autovacuum_enabled = false)")
 
+
+def run_small_swap():
+    """Leaves Postgres with statistics, and cached plans, that know nothing of the large swap."""
+    stop_autovacuum()
     quilters = [add_quilter("early")[1] for _ in range(10)]
     host = quilters[0]
     for _ in range(10):
