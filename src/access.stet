@@ -396,6 +396,15 @@ fn Swap.allocations(self) -> sql.Writable<Allocations, sql.Everyone> {
   Allocations.rows().restrict_to("swap_id = {@id}")
 }
 
+// On old statistics, Postgres may take a table to be small, and scan all of it for each block. This
+// rules that out until the transaction ends. It would compile a scan that it can't avoid, since
+// that now looks costly, so `jit` is off too.
+fn use_indexes(edit tx: Tx) {
+  _ = tx.all<Text>(
+    "select set_config(setting, 'off', true) from unnest(array['enable_seqscan', 'jit']) setting"
+  )
+}
+
 // The host of an open swap, who holds its lock.
 pub check Closer { pub readonly swap: Swap }
 
@@ -413,6 +422,7 @@ pub fn Closer.expects_blocks(self, edit tx: Tx) -> Bool { not @swap.awaited(edit
 pub fn Closer.batches(self, edit tx: Tx) -> List<Batch> { @swap.batches(edit tx) }
 
 pub fn Closer.close(self, edit tx: Tx, allocations: [Allocation]) -> Swap {
+  use_indexes(edit tx)  // for each allocation's foreign keys
   _ = tx.insert_all(@swap.allocations(), allocations)
   tx.execute("""
     insert into {@swap.names_at_close()} (swap_id, account_id, name)

@@ -228,5 +228,22 @@ pub Migrations is db.Schema {
     ),
     db_rules.on_update("name_at_close_is_never_edited", "name_at_close", "false"),
     db_rules.on_delete("name_at_close_is_never_deleted", "name_at_close", "false"),
+
+    // This has no join, so it reads a swap's rows once whatever Postgres's statistics say. As a
+    // rule about each member, it may be checked again for each of their blocks.
+    db_rules.always(
+      "each_dealt_as_many_as_arrived",
+      "swap",
+      """
+        not exists (
+          select 1 from (
+            select recipient_id as member_id, 1 as gain from allocation where swap_id = swap.id
+            union all
+            select maker_id, -1 from block
+            where swap_id = swap.id and status = 'arrived' and swap.closed_at is not null) moved
+          group by moved.member_id having sum(moved.gain) <> 0)
+        """,
+    ),
+    db_rules.drop("dealt_as_many_as_arrived"),
   ]
 }

@@ -65,8 +65,9 @@ test "an unfair deal is refused" {
   cases: List<(Text, List<Int>)> = [
     ("not_their_own", [2, 3, 3, 4, 4, 2]),
     ("within_cap", [3, 3, 4, 4, 2, 2]),
-    ("dealt_as_many_as_arrived", [3, 4, 2, 4, 2]),
-    ("dealt_as_many_as_arrived", []),
+    ("each_dealt_as_many_as_arrived", [3, 4, 2, 4, 2]),
+    ("each_dealt_as_many_as_arrived", [3, 4, 2, 4, 2, 5]),
+    ("each_dealt_as_many_as_arrived", []),
   ]
   (rule, recipients) = each(cases)
   expect is_refused_by(rule, [open_swap(), [deal_to(recipients), close()]])
@@ -112,7 +113,7 @@ test "a status is one of the three, and a swap's check_in never changes" {
 }
 
 test "nothing is dealt in an open swap" {
-  expect is_refused_by("dealt_as_many_as_arrived", [open_swap(), [fair_deal()]])
+  expect is_refused_by("each_dealt_as_many_as_arrived", [open_swap(), [fair_deal()]])
 }
 
 test "a closed swap can't be opened, added to or dealt again" {
