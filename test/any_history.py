@@ -1,17 +1,20 @@
 #!/usr/bin/env python3
-"""Closes a swap of the largest size after drawn histories, which mislead Postgres's planner.
-
-To try other histories, pass their seeds."""
+"""Closes a swap of the largest size and reads its envelopes, after drawn histories that mislead
+Postgres's planner. To try other histories, pass their seeds."""
 import random
 import sys
 
 from harness import (
-    TABLES, UNEVEN, add_quilter, call, close_in_time, load_swaps, new_server, psql, stop_autovacuum,
+    TABLES, UNEVEN, add_quilter, call, close_in_time, every_item, expect_fair, load_swaps,
+    new_server, psql, stop_autovacuum,
 )
 
 # Each has 50,000 blocks, and a deal at this cap.
 SHAPES = [UNEVEN, [100] * 500, [0] * 450 + [1000] * 50]
 CAP = 21
+
+# Reading the envelopes takes about 6. Unlike a time, this doesn't vary with the machine's load.
+MOST_ROWS_PER_BLOCK = 20
 
 
 def refresh_some_statistics(draw):
@@ -34,6 +37,7 @@ def add_earlier_swaps(draw, host_id, host, member_ids):
         for _ in range(min(count, 20)):
             swap = load_swaps(1, host_id, CAP, member_ids, sent)
             call(host, "POST", f"{swap}/close")
+            call(host, "GET", f"{swap}/members")
             call(host, "GET", f"{swap}/envelopes")
     else:
         load_swaps(count, host_id, CAP, member_ids, sent)
@@ -41,7 +45,14 @@ def add_earlier_swaps(draw, host_id, host, member_ids):
         psql("delete from block where swap_id in (select id from swap where closed_at is null)")
 
 
-def run_history(draw):
+def rows_read():
+    """Postgres adds to this as a long transaction or a connection ends."""
+    return int(psql("""
+        select sum(pg_stat_get_tuples_returned(oid)) from pg_class
+        where relnamespace = current_schema()::regnamespace"""))
+
+
+def close_after_history(draw):
     stop_autovacuum()
     host_id, host = add_quilter("host")
     member_ids = [int(account) for account in psql("""
@@ -55,9 +66,17 @@ def run_history(draw):
     swap = load_swaps(1, host_id, CAP, member_ids, sent)
     refresh_some_statistics(draw)
     close_in_time(host, swap)
+    refresh_some_statistics(draw)
+    return host, swap, member_ids, sent
 
 
 for seed in map(int, sys.argv[1:] or range(4)):
     print(f"History {seed}", flush=True)
     with new_server():
-        run_history(random.Random(seed))
+        host, swap, member_ids, sent = close_after_history(random.Random(seed))
+        before = rows_read()
+        expect_fair(list(every_item(host, f"{swap}/envelopes")), CAP, member_ids, sent)
+
+    rows = (rows_read() - before) / sum(sent)
+    print(f"{rows:6.1f} rows read for each block in an envelope", flush=True)
+    assert 1 <= rows <= MOST_ROWS_PER_BLOCK, rows

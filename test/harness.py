@@ -120,7 +120,7 @@ def new_server():
     schema, url = next(schemas), os.environ["DATABASE_URL"]
     psql(f"create schema {schema}")
     os.environ["PGOPTIONS"] = f"-c search_path={schema}"  # for psql
-    url += f"{'&' if '?' in url else '?'}schema={schema}"
+    url += f"{'&' if '?' in url else '?'}schema={schema}&application_name={schema}"
     settings = {**os.environ, "ADMIN_TOKEN": ADMIN, "DATABASE_URL": url}
     server = subprocess.Popen([os.environ["PROGRAM"]], env=settings)
     try:
@@ -129,6 +129,12 @@ def new_server():
     finally:
         server.terminate()
         server.wait()
+
+    # Until its connections have ended, Postgres's counters may lack some of what it did.
+    deadline = time.monotonic() + 60
+    while psql(f"select pid from pg_stat_activity where application_name = '{schema}'"):
+        assert time.monotonic() < deadline, "the server's connections didn't end"
+        time.sleep(0.1)
 
 
 def stop_autovacuum():
