@@ -144,6 +144,15 @@ pub fn all_swaps(_: SignedIn<Login>) -> sql.Rows<Swap> { Swap.rows().read_only()
 // A route under /swaps/:swap_id takes a Reader, or locks the swap to get a Writer. Anyone who's
 // signed in can be either, so roles are tested by the functions that hand out rows.
 
+// On old statistics, Postgres may take a table to be small, and scan all of it for each block. This
+// rules that out until the transaction ends. It would compile a scan that it can't avoid, since
+// that now looks costly, so `jit` is off too.
+fn use_indexes(edit tx: Tx) {
+  _ = tx.all<Text>(
+    "select set_config(setting, 'off', true) from unnest(array['enable_seqscan', 'jit']) setting"
+  )
+}
+
 data InSwap { swap_id: Int }
 
 pub check Reader { pub readonly id: Int, pub readonly swap: Swap }
@@ -152,6 +161,7 @@ pub Reader is verbs.Caller<Login> {
   checks = ["swap exists"]
   may_write = false
   fn admit(take by: SignedIn<Login>, given: InSwap, edit tx: Tx) -> Reader {
+    use_indexes(edit tx)
     Reader { id: account_id(by), swap: error.found(tx.find<Swap>(Swap.rows(), given.swap_id)) }
   }
 }
@@ -396,15 +406,6 @@ fn Swap.allocations(self) -> sql.Writable<Allocations, sql.Everyone> {
   Allocations.rows().restrict_to("swap_id = {@id}")
 }
 
-// On old statistics, Postgres may take a table to be small, and scan all of it for each block. This
-// rules that out until the transaction ends. It would compile a scan that it can't avoid, since
-// that now looks costly, so `jit` is off too.
-fn use_indexes(edit tx: Tx) {
-  _ = tx.all<Text>(
-    "select set_config(setting, 'off', true) from unnest(array['enable_seqscan', 'jit']) setting"
-  )
-}
-
 // The host of an open swap, who holds its lock.
 pub check Closer { pub readonly swap: Swap }
 
@@ -460,16 +461,17 @@ pub fn dealt(reader: Reader) -> Dealt {
     fail error.conflict("The swap is still open.", code: "swap_open")
   }
 
-  // A block is joined by its id alone. Given its swap too, Postgres may scan all of a new swap's
-  // blocks for each allocation.
+  // Each block and name is looked up by its whole key, and the `limit` keeps Postgres from making a
+  // join of that. For a join, it may read all of the blocks or names again for each envelope.
   Dealt {
     members: swap.named_members(),
     blocks: """
-      select block.id, block.description, block.status, block.maker_id,
-        maker.name as maker_name, allocation.recipient_id
-      from {swap.allocations()}
-      join {Block.rows()} on block.id = allocation.block_id
-      join {swap.names()} maker on maker.id = allocation.maker_id
+      select dealt.id, dealt.description, dealt.status, dealt.maker_id, allocation.recipient_id,
+        (select maker.name from {swap.names()} maker where maker.id = allocation.maker_id)
+          as maker_name
+      from {swap.allocations()} cross join lateral (
+        select * from {swap.blocks()}
+        where block.maker_id = allocation.maker_id and block.id = allocation.block_id limit 1) dealt
       """,
     returned: swap.blocks_that_are(:set_aside),
   }

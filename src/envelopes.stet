@@ -37,7 +37,8 @@ fn read_envelope(edit tx: Tx, dealt: Dealt, take member: Member) -> Envelope {
   blocks = tx.all<DealtBlock>(
     "select * from {dealt.blocks} where recipient_id = {member.id} order by maker_id, id"
   )
-  returned =
-    tx.all<Block>("select * from {dealt.returned} where maker_id = {member.id} order by id")
-  Envelope { member, blocks, returned }
+
+  // To put these in order, Postgres may go through every swap's blocks by their ids.
+  returned = tx.all<Block>("select * from {dealt.returned} where maker_id = {member.id}")
+  Envelope { member, blocks, returned: returned.sorted_by(block => block.id) }
 }

@@ -13,7 +13,7 @@ from harness import (
 SHAPES = [UNEVEN, [100] * 500, [0] * 450 + [1000] * 50]
 CAP = 21
 
-# Reading the envelopes takes about 6. Unlike a time, this doesn't vary with the machine's load.
+# Reading the envelopes takes about 7. Unlike a time, this doesn't vary with the machine's load.
 MOST_ROWS_PER_BLOCK = 20
 
 
