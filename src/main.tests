@@ -792,6 +792,54 @@ test "a swap from before renaming keeps the names that it closed with" {
   })
 }
 
+// ## Other programs' writes
+
+// Runs these as one transaction, as another program might.
+fn is_committed(statements: [sql.Statement]) -> Bool {
+  with db.Pool = db.new_pool(), Db = test_db.of_scene() {
+    db.transaction(tx => {
+      for statement in statements { tx.execute(statement) }
+    }) catch _ {
+      return false
+    }
+  }
+
+  true
+}
+
+fn save_name(swap: Int, id: Int) -> sql.Statement {
+  "insert into name_at_close values ({swap}, {id}, 'Cy')"
+}
+
+fn expect_just_these_members(host: Quilter, swap: Int, ids: [Int]) {
+  listed = json.decode<Listed<Owner>>(host.client.get("/swaps/{swap}/members").body).items
+  packed = json.decode<Listed<Packed>>(host.client.get("/swaps/{swap}/envelopes").body).items
+  expect listed.map(member => member.id) == ids and packed.map(one => one.member.id) == ids
+}
+
+test "a saved name can't add someone to a closed swap" {
+  with_server(() => {
+    Gathering { swap, host, members } = gather_named(["Ann", "Bo"], 1)
+    cy = add_quilter("Cy")
+    expect host.close(swap).status() == 200
+    for id in [cy.id, 999999] { expect not is_committed([save_name(swap, id)]) }
+
+    expect_just_these_members(host, swap, members.map(member => member.id))
+    expect host.client.get("/swaps/{swap}/envelopes/{cy.id}").status() == 404
+  })
+}
+
+test "a saved name can't keep someone from joining an open swap" {
+  with_server(() => {
+    Gathering { swap, host, members } = gather_named(["Ann", "Bo"], 1)
+    (ann, bo, cy) = (members[0], members[1], add_quilter("Cy"))
+    expect not is_committed([save_name(swap, cy.id)])
+
+    expect cy.join(swap).status() == 204 and host.close(swap).status() == 200
+    expect host.envelopes(swap) == [(bo.block_ids(swap), []), (ann.block_ids(swap), []), ([], [])]
+  })
+}
+
 // ## Previews
 
 data Waiting is Json { member_id: Int, count: Int }
