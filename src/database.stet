@@ -245,5 +245,23 @@ pub Migrations is db.Schema {
         """,
     ),
     db_rules.drop("dealt_as_many_as_arrived"),
+
+    // A closed swap has an envelope for each saved name. The next step removes any that were saved
+    // for someone else, and no other transaction sees its triggers off.
+    db_rules.on_insert(
+      "only_members_are_named",
+      "name_at_close",
+      "exists (select 1 from member where swap_id = new.swap_id and account_id = new.account_id)",
+    ),
+    db.step(
+      "remove_names_of_nonmembers",
+      """
+        alter table name_at_close disable trigger user;
+        delete from name_at_close where (swap_id, account_id) in (
+          select swap_id, account_id from name_at_close
+          except select swap_id, account_id from member);
+        alter table name_at_close enable trigger user
+        """,
+    ),
   ]
 }

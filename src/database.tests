@@ -138,6 +138,7 @@ test "a closed swap can't be opened, added to or dealt again" {
 test "a closed swap keeps its members" {
   cases: List<(Text, sql.Statement)> = [
     ("member_joins_open_swap", "insert into member values (1, 7)"),
+    ("only_members_are_named", "insert into name_at_close values (1, 7, 'n')"),
     ("member_leaves_open_swap", "delete from member where account_id = 5"),
     ("member_is_never_edited", "update member set account_id = 7 where account_id = 5"),
   ]
@@ -202,6 +203,7 @@ fn wait_until(edit tx: db.Tx, question: sql.Statement<Bool>) {
 test "a change that began before the close can't be committed after it" {
   cases: List<(Text, sql.Statement)> = [
     ("member_joins_open_swap", "insert into member values (1, 7)"),
+    ("only_members_are_named", "insert into name_at_close values (1, 7, 'n')"),
     ("member_leaves_open_swap", "delete from member where account_id = 5"),
     ("block_joins_open_swap", add_block(51, "arrived")),
     ("block_joins_open_swap", add_block(51, "expected")),

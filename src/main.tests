@@ -840,6 +840,33 @@ test "a saved name can't keep someone from joining an open swap" {
   })
 }
 
+// An older build took these names for Cy, who's account 4 and in neither swap, and for no account.
+const old_deal_with_strays: Sql = """
+  with cy as (insert into account (name, role) values ('cy', 'quilter')),
+    dealt as (insert into allocation values (1, 1, 2, 3), (2, 1, 3, 2)),
+    named as (
+      insert into name_at_close
+      values (1, 2, 'Ann'), (1, 3, 'Bo'), (1, 4, 'Cy'), (1, 999999, 'Cy'), (2, 4, 'Cy'))
+  update swap set closed_at = now() where id = 1
+  """
+
+test "an upgrade removes the saved names of those who never joined, and no others" {
+  test_db.run(
+    main,
+    database.Migrations.steps[..36],
+    inserts: [old_rows, old_deal_with_strays],
+    () => {
+      (host, cy) = (staff(), Quilter { id: 4, client: with_new_token("cy", 4) })
+      expect host.labels(1) == [("Ann", ["Bo"]), ("Bo", ["Ann"])]
+      expect host.envelopes(1) == [([2], []), ([1], [])]
+
+      expect cy.join(2).status() == 204 and host.close(2).status() == 200
+      expect host.labels(2) == [("ann", ["bo"]), ("bo", ["ann"]), ("cy", [])]
+      expect not is_committed(["update name_at_close set name = 'x'"])
+    },
+  )
+}
+
 // The host is account 2, Ann and Bo are 3 and 4, and there's no 5.
 type AccountId = Int where 2 <= it <= 5
 
