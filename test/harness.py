@@ -53,8 +53,8 @@ def psql(statement):
     return subprocess.check_output(command, text=True).strip()
 
 
-def add_quilter(name):
-    account = call(ADMIN, "POST", "/accounts", {"name": name, "role": "quilter"}, 201)["id"]
+def add_quilter(name, role="quilter"):
+    account = call(ADMIN, "POST", "/accounts", {"name": name, "role": role}, 201)["id"]
     return account, call(ADMIN, "POST", f"/accounts/{account}/token", status=201)["token"]
 
 
