@@ -1,11 +1,12 @@
 #!/usr/bin/env python3
 """Sends changes that need the same locks at the same moment."""
 import concurrent.futures
+import random
 import statistics
 import threading
 import time
 
-from harness import add_quilter, call, new_server, psql
+from harness import ADMIN, add_quilter, call, fill_swap, new_server, new_token, psql
 
 
 def at_once(requests):
@@ -35,6 +36,46 @@ def rename_each_other():
     assert statistics.median(seconds) < 1, seconds
     assert psql(f"select name from account where id in ({di}, {ed}) order by id") == "D\nE"
 
+
+def draw_change(draw, staff, swaps):
+    token = draw.choice([ADMIN] + [token for _, token in staff])
+    account, _ = draw.choice(staff)
+    swap, block = draw.choice(swaps)
+    return token, *draw.choice([
+        ("POST", "/accounts", {"name": "New", "role": "quilter"}),
+        ("PUT", f"/accounts/{account}/name", {"name": "New"}),
+        ("POST", f"/accounts/{account}/token", None),
+        ("POST", "/swaps", {"name": "New", "cap": 1}),
+        ("PUT", f"{swap}/cap", {"cap": 2}),
+        ("POST", f"{swap}/members", None),
+        ("DELETE", f"{swap}/members/{account}", None),
+        ("POST", f"{swap}/blocks", {"descriptions": ["Star"]}),
+        ("DELETE", f"{swap}/blocks/{block}", None),
+        ("POST", f"{swap}/check-in", {"block_ids": [block], "status": "set_aside"}),
+        ("POST", f"{swap}/close", None),
+    ])
+
+
+def change_anything(draw):
+    """The answers depend on who wins, and src/main.tests checks those. Here none may be a 5xx."""
+    accounts = [1] + [add_quilter("clerk", "staff")[0] for _ in range(2)]
+    for _ in range(100):
+        staff = [(account, new_token(account)) for account in accounts]
+        swaps = []
+        for _, host in draw.sample(staff, 2):
+            swap = fill_swap(host, 1, staff, [1, 1, 1])
+            swaps.append((swap, call(host, "GET", f"{swap}/blocks")["items"][0]["id"]))
+        at_once([(*draw_change(draw, staff, swaps), range(200, 500)) for _ in range(16)])
+
+
+def deadlocks():
+    return int(psql("select deadlocks from pg_stat_database where datname = current_database()"))
+
+
+before = deadlocks()
+with new_server():
+    change_anything(random.Random(0))
+assert deadlocks() == before, f"there were {deadlocks() - before} deadlocks"
 
 with new_server():
     rename_each_other()

@@ -22,6 +22,7 @@ schemas = (f"scene_{os.getpid()}_{number}" for number in itertools.count())
 
 
 def call(token, method, path, body=None, status=200):
+    """Returns the reply's JSON. `status` is the one that's expected, or a range of them."""
     request = urllib.request.Request(
         os.environ["URL"] + path,
         method=method,
@@ -36,7 +37,8 @@ def call(token, method, path, body=None, status=200):
     text = reply.read()
     route = method + " " + re.sub(r"\d+", ":id", path.split("?")[0])
     slowest[route] = max(slowest[route], time.monotonic() - began)
-    assert reply.status == status, (method, path, reply.status, text[:300])
+    expected = status if isinstance(status, range) else [status]
+    assert reply.status in expected, (method, path, reply.status, text[:300])
     return json.loads(text) if text else None
 
 
@@ -53,9 +55,13 @@ def psql(statement):
     return subprocess.check_output(command, text=True).strip()
 
 
+def new_token(account):
+    return call(ADMIN, "POST", f"/accounts/{account}/token", status=201)["token"]
+
+
 def add_quilter(name, role="quilter"):
     account = call(ADMIN, "POST", "/accounts", {"name": name, "role": role}, 201)["id"]
-    return account, call(ADMIN, "POST", f"/accounts/{account}/token", status=201)["token"]
+    return account, new_token(account)
 
 
 def add_swap(host, cap, **more):
