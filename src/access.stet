@@ -78,12 +78,31 @@ fn Login.lock_account(self, edit tx: Tx) {
   }
 }
 
-pub fn accounts_for_staff(
+// A change to an account locks it and the caller's in id order, or two staff who change each
+// other's would deadlock.
+fn Login.lock_with_account(self, edit tx: Tx, id: Int) {
+  claim if succeeds { Login.lock_account(self, _) returned _ }
+
+  if id >= @account_id { @lock_account(edit tx) }
+  _ = tx.find_for_update<TokenOwner>(Accounts.rows(), id)
+  if id < @account_id { @lock_account(edit tx) }
+}
+
+pub fn accounts_to_add_to(
   staff: Staff<Login>,
   edit tx: Tx,
 ) -> sql.Writable<Accounts, sql.Everyone> {
   staff.id.lock_account(edit tx)
   Accounts.rows()
+}
+
+pub fn account_for_staff(
+  staff: Staff<Login>,
+  edit tx: Tx,
+  id: Int,
+) -> sql.Writable<Accounts, sql.Everyone> {
+  staff.id.lock_with_account(edit tx, id)
+  Accounts.rows().where("id = {id}")
 }
 
 // An account may rename itself, and staff may rename any.
@@ -92,15 +111,15 @@ pub fn account_to_rename(
   edit tx: Tx,
   id: Int,
 ) -> sql.Writable<Accounts, sql.Everyone> {
-  claim succeeds
-    == (Login.lock_account(by.caller.id, _) returned _
-      and (by.caller.id.account_id == id or by.staff is not none))
+  claim succeeds == (Login.lock_with_account(by.caller.id, _, id) returned _)
+  claim (Login.lock_with_account called) == (by.caller.id.account_id == id or by.staff is not none)
 
-  by.caller.id.lock_account(edit tx)
   if id != account_id(by.caller) and by.staff is none {
+    by.caller.id.lock_account(edit tx)  // A token that's been replaced gets 401.
     fail error.forbidden("Only staff may rename another account.")
   }
 
+  by.caller.id.lock_with_account(edit tx, id)
   Accounts.rows().where("id = {id}")
 }
 

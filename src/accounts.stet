@@ -24,7 +24,7 @@ data NewAccount is Json { name: Name, role: Role }
 data Added is Json, Row { id: Int }
 
 fn add_account(staff: Staff<Login>, edit tx: Tx, new: NewAccount) -> Created<Added> {
-  accounts = access.accounts_for_staff(staff, edit tx)
+  accounts = access.accounts_to_add_to(staff, edit tx)
   Created(row.required(tx.execute_one<Added>("""
     insert into {accounts} (name, role) values ({new.name}, {new.role})
     returning *
@@ -45,8 +45,8 @@ fn rename(by: MaybeStaff<Login>, edit tx: Tx, id: Int, body: http.Later<NewName>
 
 // The account's last token stops working. `must_change` fails with 404 if no row matches.
 fn replace_token(staff: Staff<Login>, edit tx: Tx, id: Int) -> http.Response {
-  accounts = access.accounts_for_staff(staff, edit tx)
+  account = access.account_for_staff(staff, edit tx, id)
   token = auth.new_token()
-  tx.must_change("update {accounts} set token_hash = {token.hash} where id = {id}")
+  tx.must_change("update {account} set token_hash = {token.hash} where id = {id}")
   http.json_with_token(201, "token", token)
 }

@@ -1364,7 +1364,6 @@ test "a rename that races a close is on all of the envelopes or none, for good" 
   })
 }
 
-// Each holds their own account's lock and wants the other's, so one may have to start again.
 test "two staff can rename each other at once" {
   set_time_limit(120s)
   with_server(() => {
