@@ -6,7 +6,10 @@ import statistics
 import threading
 import time
 
-from harness import ADMIN, add_quilter, call, fill_swap, new_server, new_token, psql
+from harness import (
+    ADMIN, add_quilter, call, close_in_time, every_item, fill_swap, load_swaps, new_server,
+    new_token, psql,
+)
 
 
 def at_once(requests):
@@ -35,6 +38,30 @@ def rename_each_other():
     seconds = [at_once(requests) for _ in range(5)]
     assert statistics.median(seconds) < 1, seconds
     assert psql(f"select name from account where id in ({di}, {ed}) order by id") == "D\nE"
+
+
+def rename_during_largest_close():
+    host_id, host = add_quilter("host")
+    quilters = [add_quilter("-1") for _ in range(500)]
+    swap = load_swaps(1, host_id, 1, [account for account, _ in quilters], [100] * 500)
+    first, token = quilters[0]
+
+    def listed_number():
+        return int(call(host, "GET", f"{swap}/members?limit=1")["items"][0]["name"])
+
+    seen = []
+    with concurrent.futures.ThreadPoolExecutor(1) as pool:
+        closing = pool.submit(close_in_time, host, swap)
+        while not closing.done():
+            call(*rename(token, first, str(len(seen))))
+            seen.append(listed_number())
+        closing.result()
+
+    last = listed_number()
+    assert seen == sorted(seen) and last >= max(seen), f"it showed {max(seen)}, and then {last}"
+    envelopes = list(every_item(host, f"{swap}/envelopes"))
+    credits = {b["maker_name"] for e in envelopes for b in e["blocks"] if b["maker_id"] == first}
+    assert credits == {envelopes[0]["member"]["name"]} == {str(last)}
 
 
 def draw_change(draw, staff, swaps):
@@ -79,3 +106,4 @@ assert deadlocks() == before, f"there were {deadlocks() - before} deadlocks"
 
 with new_server():
     rename_each_other()
+    rename_during_largest_close()
