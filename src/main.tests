@@ -1364,6 +1364,46 @@ test "a rename that races a close is on all of the envelopes or none, for good" 
   })
 }
 
+// The close is held up at each table that it writes. It writes the last of these as it commits.
+fn stalls() -> List<sql.Statement> {
+  [
+    "lock table allocation in share mode",
+    "lock table name_at_close in share mode",
+    "lock table swap in share mode",
+    "lock table st_rule_turns in share mode",
+  ]
+}
+
+test "a swap never goes back to an earlier name, wherever in its close the renames fall" {
+  set_time_limit(5m)
+  (stall_at, renamer_at) = (each(0..stalls().size), each(0..4))
+  with_server(() => {
+    (ann, host) = (add_quilter("0"), add_quilter("host", "staff"))
+    swap = host.add_swap(1).int_at("id")
+    _ = (ann.join(swap), ann.register(swap, ["Star"]), add_member(swap, "Bo", 1))
+    renamer = [ann, host, staff(), add_quilter("clerk", "staff")][renamer_at]
+    seen = tasks.map_index(3, step => {
+      wait(1s * step)
+      var names = List<Text>()
+      match step {
+        0 => hold_lock(stalls()[stall_at], 4s)
+        1 => expect host.close(swap).status() == 200
+        else => for number in 1..=5 {
+          expect renamer.rename(ann.id, "{number}").status() == 200
+          names.push(host.member_names(swap)[0])
+          wait(1s)
+        }
+      }
+
+      names
+    })[2]
+
+    name = host.member_names(swap)[0]
+    expect seen + [name] == (seen + [name]).sorted()
+    expect host.labels(swap) == [(name, ["Bo"]), ("Bo", [name])]
+  })
+}
+
 test "two staff can rename each other at once" {
   set_time_limit(120s)
   with_server(() => {
@@ -1483,16 +1523,20 @@ test "no route makes a change whose token was replaced on the way" {
   })
 }
 
-// Holds the swap's lock, as a long close does.
-fn keep_busy(swap: Int, time: Duration) {
+fn hold_lock(lock: sql.Statement, time: Duration) {
   var connection = test_db.of_scene()
   connection.idle_transaction_timeout = none
   with db.Pool = db.new_pool(), Db = connection {
     db.transaction_no_retry(tx => {
-      _ = tx.one<Int>("select id from swap where id = {swap} for no key update")
+      _ = tx.execute_and_count(lock)
       wait(time)
     })
   }
+}
+
+// Holds the swap's lock, as a long close does.
+fn keep_busy(swap: Int, time: Duration) {
+  hold_lock("select id from swap where id = {swap} for no key update", time)
 }
 
 test "a change that's waiting for its swap isn't saved after its token is replaced" {
