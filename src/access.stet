@@ -86,6 +86,9 @@ fn Login.lock_with_account(self, edit tx: Tx, id: Int) {
   if id >= @account_id { @lock_account(edit tx) }
   _ = tx.find_for_update<TokenOwner>(Accounts.rows(), id)
   if id < @account_id { @lock_account(edit tx) }
+
+  // This stronger lock waits for `Swap.lock_names`. It comes last, since a close may wait for it.
+  _ = tx.one<Int>("select id from {Accounts.rows()} where id = {id} for update")
 }
 
 pub fn accounts_to_add_to(
@@ -261,6 +264,15 @@ fn Swap.names(self) -> sql.Rows<Named> {
     select account.id, account.name
     from {@members()} join {Accounts.rows()} on account.id = member.account_id
     """
+}
+
+// Makes a member's rename wait for the commit, or it could show in the swap and then be lost. Any
+// stronger lock would deadlock with a member who holds her account's and is waiting for the swap's.
+fn Swap.lock_names(self, edit tx: Tx) {
+  _ = tx.all<Int>("""
+    select id from {Accounts.rows()}
+    where id = any(array(select member.account_id from {@members()})) for key share
+    """)
 }
 
 fn Swap.named_members(self) -> sql.Rows<Member> {
@@ -444,6 +456,7 @@ pub fn Closer.batches(self, edit tx: Tx) -> List<Batch> { @swap.batches(edit tx)
 pub fn Closer.close(self, edit tx: Tx, allocations: [Allocation]) -> Swap {
   use_indexes(edit tx)  // for each allocation's foreign keys
   _ = tx.insert_all(@swap.allocations(), allocations)
+  @swap.lock_names(edit tx)
   tx.execute("""
     insert into {@swap.names_at_close()} (swap_id, account_id, name)
     select {@swap.id}, named.id, named.name from {@swap.names()} named
