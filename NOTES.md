@@ -1,11 +1,7 @@
 # Notes
 
 ## Open questions
-- **Should a rename reach swaps that have already closed?** The ticket for renaming says that an
-  account goes by its new name in member lists and on envelopes. Rule 5 says that a closed swap's
-  members and envelopes never change, and the ticket doesn't lift it. So a closed swap keeps the
-  names that it closed with, and a misspelling that's noticed afterward stays on its envelopes.
-  Correcting those would take an exception to rule 5.
+None.
 
 ## Rules that must always hold
 1. I'm dealt exactly as many blocks as I have marked arrived. Every arrived block is dealt exactly
@@ -14,10 +10,11 @@
 3. I'm never dealt more blocks from one maker than the cap allows.
 4. If the arrived blocks can be dealt that way, closing deals them, once no block is expected or the
    host says to go without. If they can't, it says so, and the swap stays open with nothing dealt.
-   The makers that it names did send more than the envelopes can take from them.
+   The makers that it names did send more than the envelopes can take from them. None of this
+   depends on what other swaps the service holds.
 5. Once a swap is closed, its members, its blocks' statuses and its envelopes never change, however
-   often it's closed again, and even if a check-in races the close. That includes the names in its
-   member list and on its envelopes, whoever is renamed later.
+   often it's closed again, and even if a check-in races the close. A rename never reaches a swap
+   that has already closed, in its member list or on its envelopes.
 6. Only the host sets the cap, checks blocks in, previews or closes the swap, or looks in the
    envelopes, and nobody but me and the host can see or withdraw my blocks.
 7. Once my token has been replaced, nothing more is saved under the old one.
@@ -27,6 +24,10 @@
 9. Only I and staff can change my name, and a refused request changes nothing.
 10. Renaming me leaves my id, my role, my token, my memberships and my blocks as they were, and
     changes nobody else's name.
+11. A closed swap has envelopes for exactly those who were its members when it closed, whatever rows
+    another program writes.
+12. Once a swap has shown my new name, it never goes back to an earlier one unless I'm renamed
+    again. A rename that overlaps a close is on the envelopes, or never shows in that swap.
 
 ## Other rules
 - The operator hands out accounts. Any account may host a swap, see every swap's name and cap, and
@@ -56,9 +57,11 @@
 - An account's name has 1 to 100 characters, and a swap's name or a block's description 1 to 200.
   Two accounts may have the same name.
 - Someone who may not rename an account gets 403, whether or not it exists or the name is valid.
-- A new name shows at once in every open swap, and on their envelopes when they close. A rename that
-  overlaps a close may miss that swap, which then has the old name throughout.
+- A new name shows at once in every open swap, and on their envelopes when they close.
+- Renaming a member or replacing their token may wait for a swap of theirs to finish closing. Two
+  staff who do either to each other at once are answered as promptly as anyone.
 - An account can host 10,000 swaps. A swap can have 500 members and 50,000 blocks, and 1,000 blocks
   from each member, whatever their status. A request that would go past one of these gets 409, but a
   single batch of over 1,000 gets 400.
-- A preview takes at most 3 seconds for any swap within those quotas.
+- For any swap within those quotas, a preview takes at most 3 seconds, and a close at most 10. Its
+  envelopes don't get slower as other swaps pile up. None of that needs upkeep by the operator.

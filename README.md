@@ -33,7 +33,8 @@ runs a swap on a new database:
     api $ann GET /swaps/1/envelopes
 
 When you upgrade from a build without renaming, stop it first. Once the new build has migrated the
-database, the old one can't close a swap that has members, and won't start again.
+database, the old one can't close a swap that has members, and won't start again. An upgrade also
+removes any name that another program saved in a swap for someone who isn't its member.
 
 ## Routes
 Each takes a bearer token. A member's id is their account's.
@@ -139,7 +140,8 @@ These hold for other programs' writes too, short of changing the schema or turni
 - The stored envelopes keep the rules of a deal, with every arrived block and no other, and an open
   swap has none.
 - A closed swap's cap, members, blocks, statuses and allocations never change, and no swap is
-  deleted. It has a saved name for each member, which never changes either.
+  deleted. It has a saved name for each member and nobody else, and those never change either. An
+  open swap has none.
 - A swap's `check_in` never changes, and nor does anything about a block but its status.
 - The quotas in NOTES.md.
 
@@ -152,6 +154,9 @@ These hold for other programs' writes too, short of changing the schema or turni
 - That a rename changes one account's name and nothing else, and nothing at all if it's refused.
 - That a closed swap shows the names that it closed with, even if a rename races the close, or it
   was closed by a build without renaming.
+- That a swap never goes back to an earlier name, wherever in its close a rename falls. That's for
+  the route: another program's update of an account's name doesn't wait for a close.
+- That changes sent at the same moment don't deadlock, on drawn bursts in test/at_once.py.
 - Who may call each route, and that one swap's people can't reach another's data.
 - That no route saves a change once its token has been replaced. A read that's already on its way
   may still be answered.
@@ -166,6 +171,13 @@ These hold for other programs' writes too, short of changing the schema or turni
   members, blocks or envelopes is slow. A close fails, with the swap left open, if dealing takes
   over 3 seconds. The slowest batch sizes that a search could find took about 0.3, and drawn swaps
   of the largest size are tested against a limit of 1.
+- That earlier swaps don't slow a close or its envelopes. After drawn histories, test/any_history.py
+  gives the largest close 10 seconds, and limits how many rows are read for its envelopes. The
+  scripts in slow/ run longer histories with autovacuum on. `stet test` leaves those out, so after
+  `stet build`, run each like this:
+
+      DATA=tmp/slow PROGRAM=tmp/main PORT=8081 URL=http://127.0.0.1:8081 \
+        kit/bin/with-database slow/six_large_swaps.py
 - That a preview takes under 3 seconds. Those of 50,000 blocks in test/largest_swap.py and
   test/largest_check_in.py take about 0.2, and the slowest batch sizes that a search could find took
   0.1 to work out.
