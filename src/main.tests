@@ -1451,17 +1451,23 @@ fn expect_all_or_nothing(close: fn(Quilter, Int) -> Reply) {
   })
 }
 
-// A test is only given about 100 faults, so these two share a close's between them.
+// A test is only given about 100 faults, so these three share a close's between them.
 const losses: List<sim.FaultKind> = [:lost_request, :lost_reply]
+const hitches: List<sim.FaultKind> = [:slow, :cut_short]
 
 test "if a message is lost during a close, all of the blocks are dealt or none" {
   set_time_limit(5m)
   expect_all_or_nothing((host, swap) => simulate(only: losses, () => host.close(swap)))
 }
 
+test "if a message is slow or cut short during a close, all of the blocks are dealt or none" {
+  set_time_limit(5m)
+  expect_all_or_nothing((host, swap) => simulate(only: hitches, () => host.close(swap)))
+}
+
 test "whatever else fails during a close, all of the blocks are dealt or none" {
   set_time_limit(5m)
-  expect_all_or_nothing((host, swap) => simulate(except: losses, () => host.close(swap)))
+  expect_all_or_nothing((host, swap) => simulate(except: losses + hitches, () => host.close(swap)))
 }
 
 test "a close that outlives its connection deals all of the blocks or none" {
