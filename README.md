@@ -37,7 +37,7 @@ database, the old one can't close a swap that has members, and won't start again
 removes any name that another program saved in a swap for someone who isn't its member.
 
 ## Routes
-Each takes a bearer token. A member's id is their account's.
+Each takes a bearer token. A member's id is their account's. Staff have no special rights in a swap.
 
 | Route | Who | What it does |
 |-|-|-|
@@ -53,7 +53,7 @@ Each takes a bearer token. A member's id is their account's.
 | `POST /swaps/:id/blocks` | Members | Registers a block for each of `descriptions` |
 | `GET /swaps/:id/blocks` | Host, members | Lists your own blocks, or all of them for the host |
 | `DELETE /swaps/:id/blocks/:id` | Host, its maker | Withdraws a block |
-| `POST /swaps/:id/check-in` | Host | Gives 1 to 1,000 `block_ids` a `status`, all or nothing |
+| `POST /swaps/:id/check-in` | Host | Gives 1 to 1,000 `block_ids`, counting repeats, a `status`. If one isn't in the swap, nothing changes |
 | `GET /swaps/:id/preview` | Host | Says how closing would go, and changes nothing |
 | `POST /swaps/:id/close` | Host | Deals the arrived blocks. A repeat gets the same reply |
 | `GET /swaps/:id/envelopes`, `GET /swaps/:id/envelopes/:member_id` | Host | Shows each envelope's dealt `blocks` and who made them, and its owner's set-aside blocks as `returned` |
@@ -62,7 +62,7 @@ Each takes a bearer token. A member's id is their account's.
   it goes back to its maker. It starts as `expected` in a swap with `check_in`, and otherwise as
   `arrived`. Only arrived blocks count as sent.
 - In a swap with `check_in`, a maker who withdraws a block that the host has, or leaves with one,
-  gets 409 `blocks_held`.
+  gets 409 `blocks_held`. That never stops the host, even if the blocks are their own.
 - While any block is expected, closing gets 409 `blocks_expected`, unless the host adds
   `?without_expected=true`.
 - If no deal exists, closing gets 409 with the `code` `no_deal`. Its `maker_ids` names members who
@@ -71,7 +71,7 @@ Each takes a bearer token. A member's id is their account's.
   null if no cap would do. `waiting_for` has a `member_id` and `count` for each member with expected
   blocks. `surplus` has the fewest blocks to set aside for a deal at the present cap, as a
   `member_id` and `block_ids`. Each is taken from whoever has the most left, highest ids first.
-- A new name shows in open swaps, and on their envelopes when they close. A swap that's already
+- A new name shows at once in open swaps, and on their envelopes when they close. A swap that's
   closed keeps the names that it closed with, in its member list and on its envelopes.
 - A list has `items`. If there are more, pass its `next` as `?after=`.
 - Send an `Idempotency-Key` header to retry a new swap or batch without adding it twice.
