@@ -55,6 +55,8 @@ fn Quilter.set_cap(self, swap: Int, cap: Int) -> Reply {
 
 fn Quilter.join(self, swap: Int) -> Reply { @client.post("/swaps/{swap}/members", "") }
 
+fn Quilter.members(self, swap: Int) -> Reply { @client.get("/swaps/{swap}/members") }
+
 fn Quilter.remove(self, swap: Int, member: Quilter) -> Reply {
   @client.delete("/swaps/{swap}/members/{member.id}")
 }
@@ -65,31 +67,9 @@ fn Quilter.register(self, swap: Int, descriptions: [Text]) -> Reply {
 
 fn Quilter.blocks(self, swap: Int) -> Reply { @client.get("/swaps/{swap}/blocks") }
 
-fn Quilter.block_ids(self, swap: Int) -> List<Int> {
-  json.decode<Listed<SentBlock>>(@blocks(swap).body).items.map(block => block.id)
-}
-
 fn Quilter.check_in(self, swap: Int, block_ids: [Int], status: Str) -> Reply {
   body = json.object().put("block_ids", block_ids).text("status", status).finish()
   @client.post("/swaps/{swap}/check-in", body)
-}
-
-fn Quilter.statuses(self, swap: Int) -> List<Text> {
-  json.decode<Listed<SentBlock>>(@blocks(swap).body).items.map(block => copy block.status)
-}
-
-data Counted is Json {
-  id: Int,
-  name: Text,
-  blocks_sent: Int,
-  blocks_expected: Int,
-  blocks_set_aside: Int,
-}
-
-// How many of each member's blocks have arrived, are expected and are set aside.
-fn Quilter.counts(self, swap: Int) -> List<(Int, Int, Int)> {
-  members = json.decode<Listed<Counted>>(@client.get("/swaps/{swap}/members").body).items
-  members.map(member => (member.blocks_sent, member.blocks_expected, member.blocks_set_aside))
 }
 
 fn Quilter.withdraw(self, swap: Int, block: Int) -> Reply {
@@ -117,12 +97,73 @@ fn Quilter.close_without_expected(self, swap: Int) -> Reply {
 
 fn Quilter.preview(self, swap: Int) -> Reply { @client.get("/swaps/{swap}/preview") }
 
+fn Quilter.envelopes(self, swap: Int) -> Reply { @client.get("/swaps/{swap}/envelopes") }
+
 fn is_conflict(reply: Reply, code: Str) -> Bool {
   reply.status() == 409 and reply.text_at("code") == code
 }
 
 fn Quilter.sees_open(self, swap: Int) -> Bool {
   @client.get("/swaps/{swap}").json_at("closed_at") == "null"
+}
+
+data Member is Json {
+  id: Int,
+  name: Text,
+  blocks_sent: Int,
+  blocks_expected: Int,
+  blocks_set_aside: Int,
+}
+
+data Block is Json { id: Int, maker_id: Int, description: Text, status: Text }
+
+data DealtBlock is Json {
+  id: Int,
+  maker_id: Int,
+  maker_name: Text,
+  description: Text,
+  status: Text,
+}
+
+fn DealtBlock.as_registered(self) -> Block {
+  Block { id: @id, maker_id: @maker_id, description: @description, status: @status }
+}
+
+data Envelope is Json { member: Member, blocks: List<DealtBlock>, returned: List<Block> }
+
+data Page<T> { items: List<T> }
+Page<T: Json> is Json
+
+fn items<T: Json + Owned>(page: Reply) -> List<T> { json.decode<Page<T>>(page.body).items }
+
+fn Quilter.member_names(self, swap: Int) -> List<Text> {
+  items<Member>(@members(swap)).map(member => copy member.name)
+}
+
+// How many of each member's blocks have arrived, are expected and are set aside.
+fn Quilter.counts(self, swap: Int) -> List<(Int, Int, Int)> {
+  members = items<Member>(@members(swap))
+  members.map(member => (member.blocks_sent, member.blocks_expected, member.blocks_set_aside))
+}
+
+fn Quilter.block_ids(self, swap: Int) -> List<Int> {
+  items<Block>(@blocks(swap)).map(block => block.id)
+}
+
+fn Quilter.statuses(self, swap: Int) -> List<Text> {
+  items<Block>(@blocks(swap)).map(block => copy block.status)
+}
+
+// The ids of each envelope's dealt blocks, and of its returned ones.
+fn Quilter.envelope_ids(self, swap: Int) -> List<(List<Int>, List<Int>)> {
+  envelopes = items<Envelope>(@envelopes(swap))
+  envelopes.map(one => (one.blocks.map(block => block.id), one.returned.map(block => block.id)))
+}
+
+// The name of each envelope's owner, and of the maker of each block in it.
+fn Quilter.labels(self, swap: Int) -> List<(Text, List<Text>)> {
+  envelopes = items<Envelope>(@envelopes(swap))
+  envelopes.map(one => (copy one.member.name, one.blocks.map(block => copy block.maker_name)))
 }
 
 data Gathering { swap: Int, host: Quilter, members: List<Quilter> }
@@ -186,11 +227,11 @@ test "joining twice is joining once, and only the host and members see who's in"
     expect ann.join(swap).status() == 204 and ann.join(swap).status() == 204
     expect bo.join(other).status() == 204 and bo.join(99).status() == 404
     for viewer in [host, ann] {
-      members = viewer.client.get("/swaps/{swap}/members")
+      members = viewer.members(swap)
       expect members.int_at("items.size") == 1 and members.text_at("items.0.name") == "ann"
     }
 
-    expect bo.client.get("/swaps/{swap}/members").status() == 403
+    expect bo.members(swap).status() == 403
   })
 }
 
@@ -202,8 +243,8 @@ test "a member may leave, and only the host removes someone else" {
     expect bo.remove(swap, ann).status() == 403
     expect bo.remove(swap, bo).status() == 204 and host.remove(swap, ann).status() == 204
     expect host.remove(swap, ann).status() == 404
-    expect host.client.get("/swaps/{swap}/members").int_at("items.size") == 0
-    expect bo.client.get("/swaps/{other}/members").int_at("items.size") == 1
+    expect host.members(swap).int_at("items.size") == 0
+    expect bo.members(other).int_at("items.size") == 1
   })
 }
 
@@ -224,7 +265,7 @@ test "a member registers a whole batch or none of it" {
     expect added.status() == 201 and added.json_at("blocks") == ann.blocks(swap).json_at("items")
     expect added.text_at("blocks.0.description") == "Ohio \"Star\", \{blue}"
     expect added.text_at("blocks.1.description") == "NULL"
-    expect ann.client.get("/swaps/{swap}/members").int_at("items.0.blocks_sent") == 2
+    expect ann.members(swap).int_at("items.0.blocks_sent") == 2
   })
 }
 
@@ -350,26 +391,14 @@ test "nothing about a closed swap can be changed or previewed" {
 
 // ## Envelopes
 
-data Listed<T> { items: List<T> }
-Listed<T: Json> is Json
-data SentBlock is Json { id: Int, maker_id: Int, description: Text, status: Text }
-data Owner is Json { id: Int }
-data Packed is Json { member: Owner, blocks: List<SentBlock>, returned: List<SentBlock> }
-
-// The ids of each envelope's dealt blocks, and of its returned ones.
-fn Quilter.envelopes(self, swap: Int) -> List<(List<Int>, List<Int>)> {
-  packed = json.decode<Listed<Packed>>(@client.get("/swaps/{swap}/envelopes").body).items
-  packed.map(one => (one.blocks.map(block => block.id), one.returned.map(block => block.id)))
-}
-
 // Holds what the host is told against what the members registered, by the spec's own words.
 fn expect_fair_envelopes(host: Quilter, swap: Int) {
   cap = host.client.get("/swaps/{swap}").int_at("cap")
-  registered = json.decode<Listed<SentBlock>>(host.blocks(swap).body).items
+  registered = items<Block>(host.blocks(swap))
   sent = registered.filter(block => block.status == "arrived")
   set_aside = registered.filter(block => block.status == "set_aside")
-  envelopes = json.decode<Listed<Packed>>(host.client.get("/swaps/{swap}/envelopes").body).items
-  dealt = envelopes.flat_map(envelope => envelope.blocks)
+  envelopes = items<Envelope>(host.envelopes(swap))
+  dealt = envelopes.flat_map(envelope => envelope.blocks.map(DealtBlock.as_registered))
   expect dealt.sorted_by(block => (block.maker_id, block.id)) == sent
   for envelope in envelopes {
     makers = envelope.blocks.map(block => block.maker_id)
@@ -577,7 +606,7 @@ test "arrived blocks are dealt, set-aside ones go back, and expected ones are in
     expect host.check_in(other, host.block_ids(other), "set_aside").status() == 200
 
     expect host.close_without_expected(swap).status() == 200
-    expect host.envelopes(swap)
+    expect host.envelope_ids(swap)
       == [([ids[4]], [ids[0], ids[3]]), ([ids[1]], []), ([], [ids[5]]), ([], [])]
     expect host.client.get("/swaps/{swap}/envelopes/{members[2].id}").int_at("returned.0.id")
       == ids[5]
@@ -642,20 +671,6 @@ test "swaps from before check-in have every block arrived, and a closed one keep
 
 // ## Names
 
-data Credited is Json { maker_id: Int, maker_name: Text }
-data Labeled is Json { member: Counted, blocks: List<Credited> }
-
-fn Quilter.member_names(self, swap: Int) -> List<Text> {
-  members = json.decode<Listed<Counted>>(@client.get("/swaps/{swap}/members").body).items
-  members.map(member => copy member.name)
-}
-
-// The name of each envelope's owner, and of the maker of each block in it.
-fn Quilter.labels(self, swap: Int) -> List<(Text, List<Text>)> {
-  packed = json.decode<Listed<Labeled>>(@client.get("/swaps/{swap}/envelopes").body).items
-  packed.map(one => (copy one.member.name, one.blocks.map(block => copy block.maker_name)))
-}
-
 fn Quilter.rename(self, id: Int, name: Str) -> Reply {
   @client.put("/accounts/{id}/name", json.object().text("name", name).finish())
 }
@@ -695,7 +710,7 @@ test "a new name is in the member list, and then on the envelopes" {
 
     expect host.close(swap).status() == 200
     expect host.labels(swap) == [("Anne", ["Bo"]), ("Bo", ["Anne"])]
-    expect host.envelopes(swap) == [(bo.block_ids(swap), []), (ann.block_ids(swap), [])]
+    expect host.envelope_ids(swap) == [(bo.block_ids(swap), []), (ann.block_ids(swap), [])]
   })
 }
 
@@ -812,8 +827,8 @@ fn save_name(swap: Int, id: Int) -> sql.Statement {
 }
 
 fn expect_just_these_members(host: Quilter, swap: Int, ids: [Int]) {
-  listed = json.decode<Listed<Owner>>(host.client.get("/swaps/{swap}/members").body).items
-  packed = json.decode<Listed<Packed>>(host.client.get("/swaps/{swap}/envelopes").body).items
+  listed = items<Member>(host.members(swap))
+  packed = items<Envelope>(host.envelopes(swap))
   expect listed.map(member => member.id) == ids and packed.map(one => one.member.id) == ids
 }
 
@@ -836,7 +851,8 @@ test "a saved name can't keep someone from joining an open swap" {
     expect not is_committed([save_name(swap, cy.id)])
 
     expect cy.join(swap).status() == 204 and host.close(swap).status() == 200
-    expect host.envelopes(swap) == [(bo.block_ids(swap), []), (ann.block_ids(swap), []), ([], [])]
+    expect host.envelope_ids(swap)
+      == [(bo.block_ids(swap), []), (ann.block_ids(swap), []), ([], [])]
   })
 }
 
@@ -858,7 +874,7 @@ test "an upgrade removes the saved names of those who never joined, and no other
     () => {
       (host, cy) = (staff(), Quilter { id: 4, client: with_new_token("cy", 4) })
       expect host.labels(1) == [("Ann", ["Bo"]), ("Bo", ["Ann"])]
-      expect host.envelopes(1) == [([2], []), ([1], [])]
+      expect host.envelope_ids(1) == [([2], []), ([1], [])]
 
       expect cy.join(2).status() == 204 and host.close(2).status() == 200
       expect host.labels(2) == [("ann", ["bo"]), ("bo", ["ann"]), ("cy", [])]
@@ -908,7 +924,7 @@ test "whatever rows are written, the envelopes are for the members at the close"
   with_server(() => {
     Gathering { swap, host, members: _ } = gather_named(["Ann", "Bo"], 0)
     for writes in transactions { _ = is_committed(writes.map(Write.statement)) }
-    members = json.decode<Listed<Owner>>(host.client.get("/swaps/{swap}/members").body).items
+    members = items<Member>(host.members(swap))
     expect host.close(swap).status() == 200
 
     for writes in transactions {
@@ -977,7 +993,8 @@ test "the host raises the cap to the preview's, and closes without the blocks th
     _ = host.set_cap(swap, 2)
     closed = host.close_without_expected(swap)
     expect closed.status() == 200 and host.counts(swap) == [(2, 0, 0), (2, 0, 0), (0, 2, 0)]
-    expect host.envelopes(swap) == [(bo.block_ids(swap), []), (ann.block_ids(swap), []), ([], [])]
+    expect host.envelope_ids(swap)
+      == [(bo.block_ids(swap), []), (ann.block_ids(swap), []), ([], [])]
     again = host.close(swap)
     expect again.status() == 200 and again.body == closed.body
     expect is_conflict(host.check_in(swap, cy.block_ids(swap), "arrived"), "swap_closed")
@@ -994,7 +1011,7 @@ test "where no cap would do, the host sets the surplus aside and closes" {
     _ = host.check_in(swap, extra.block_ids, "set_aside")
     expect_preview(host, swap, Previewed { has_deal: true, least_cap: 3 })
     expect host.close(swap).status() == 200
-    envelopes = host.envelopes(swap)
+    envelopes = host.envelope_ids(swap)
     expect envelopes[0].0 == ids[20..] and envelopes[0].1 == ids[9..20]
     for (dealt, returned) in envelopes[1..] {
       expect dealt.size == 3 and dealt.all(id => ids[..9].has(id)) and returned.is_empty()
@@ -1226,8 +1243,8 @@ fn Model.expect_shown(self, people: [Quilter], swap: Int) {
   expect host.sees_open(swap) != @is_closed
   expect host.client.get("/swaps/{swap}").int_at("cap") == @cap
 
-  members = json.decode<Listed<Counted>>(host.client.get("/swaps/{swap}/members").body).items
-  expect members == @members.keys().sorted().map(who => Counted {
+  members = items<Member>(host.members(swap))
+  expect members == @members.keys().sorted().map(who => Member {
     id: people[who].id,
     name: @names[who],
     blocks_sent: @count(who, :arrived),
@@ -1235,14 +1252,14 @@ fn Model.expect_shown(self, people: [Quilter], swap: Int) {
     blocks_set_aside: @count(who, :set_aside),
   })
 
-  blocks = json.decode<Listed<SentBlock>>(host.blocks(swap).body).items
+  blocks = items<Block>(host.blocks(swap))
   expect blocks.map(block => (block.id, block.maker_id, block.status[..]))
     == @blocks.map(block => (block.id, people[block.maker].id, block.status.name))
 }
 
-fn Model.expect_labeled(self, people: [Quilter], envelopes: Str) {
+fn Model.expect_labeled(self, people: [Quilter], envelopes: Reply) {
   names = Map.of(@members.keys(), who => (people[who].id, copy @names[who]))
-  for envelope in json.decode<Listed<Labeled>>(envelopes).items {
+  for envelope in items<Envelope>(envelopes) {
     expect names.get(envelope.member.id) == some(envelope.member.name)
     expect envelope.blocks.all(block => names.get(block.maker_id) == some(block.maker_name))
   }
@@ -1265,14 +1282,14 @@ fn expect_as_modeled(check_in: Bool, opening: [Action], actions: Actions) {
       model.expect_shown(people, swap)
       if not model.is_closed { continue }
 
-      shown = people[0].client.get("/swaps/{swap}/envelopes").body
+      shown = people[0].envelopes(swap)
       if envelopes is none {
         expect_fair_envelopes(people[0], swap)
         model.expect_labeled(people, shown)
-        envelopes = shown
+        envelopes = shown.body
       }
 
-      expect envelopes == some(shown)
+      expect envelopes == some(shown.body)
     }
   })
 }
