@@ -22,23 +22,31 @@ with Keys, KeyChecks =
 
 fn with_server(scene: fn()) { test_db.run(main, database.Migrations.steps, scene) }
 
-fn with_token(name: Str, token: Str) -> TestClient {
-  as_user(name).with_header("authorization", "Bearer {token}")
-}
-
-fn admin() -> TestClient { with_token("admin", admin_token) }
-
 data Quilter { id: Int, client: TestClient }
 
-fn with_new_token(name: Str, id: Int) -> TestClient {
-  with_token(name, admin().post("/accounts/{id}/token", "").text_at("token"))
+fn with_token(name: Str, id: Int, token: Str) -> Quilter {
+  Quilter { id, client: as_user(name).with_header("authorization", "Bearer {token}") }
+}
+
+fn admin() -> Quilter { with_token("admin", 1, admin_token) }
+
+fn with_new_token(name: Str, id: Int) -> Quilter {
+  with_token(name, id, admin().issue_token(id).text_at("token"))
 }
 
 fn add_quilter(name: Str, role: Str = "quilter") -> Quilter {
-  body = json.object().text("name", name).text("role", role).finish()
-  id = admin().post("/accounts", body).int_at("id")
-  Quilter { id, client: with_new_token(name, id) }
+  with_new_token(name, admin().add_account(name, role).int_at("id"))
 }
+
+fn Quilter.with_idempotency_key(self, key: Str) -> Quilter {
+  Quilter { id: @id, client: @client.with_header("idempotency-key", key) }
+}
+
+fn Quilter.add_account(self, name: Str, role: Str) -> Reply {
+  @client.post("/accounts", json.object().text("name", name).text("role", role).finish())
+}
+
+fn Quilter.issue_token(self, id: Int) -> Reply { @client.post("/accounts/{id}/token", "") }
 
 fn Quilter.add_swap(self, cap: Int, name: Str = "Stars") -> Reply {
   @client.post("/swaps", json.object().text("name", name).int("cap", cap).finish())
@@ -168,12 +176,14 @@ fn Quilter.labels(self, swap: Int) -> List<(Text, List<Text>)> {
 
 data Gathering { swap: Int, host: Quilter, members: List<Quilter> }
 
-// An open swap, with a member for each count of blocks.
+const member_names: List<Text> = ["Ann", "Bo", "Cy", "Di", "Ed", "Flo", "Gus", "Hal", "Ida", "Jo"]
+
+// An open swap, with a member for each count of blocks. They're Ann, Bo, Cy and so on.
 fn gather(cap: Int, counts: [Int], check_in: Bool = false) -> Gathering {
   host = add_quilter("host")
   swap = (if check_in { host.add_check_in_swap(cap) } else { host.add_swap(cap) }).int_at("id")
   var members = List<Quilter>()
-  for at, count in counts { members.push(add_member(swap, "quilter{at}", count)) }
+  for at, count in counts { members.push(add_member(swap, member_names[at], count)) }
   Gathering { swap, host, members }
 }
 
@@ -187,9 +197,9 @@ test "only staff hand out tokens, and a new token ends the last one" {
   with_server(() => {
     ann = add_quilter("ann")
     expect anonymous().post("/swaps", `{"name":"Stars","cap":1}`).status() == 401
-    expect ann.client.post("/accounts/{ann.id}/token", "").status() == 403
+    expect ann.issue_token(ann.id).status() == 403
     expect ann.add_swap(1).status() == 201
-    expect admin().post("/accounts/{ann.id}/token", "").status() == 201
+    expect admin().issue_token(ann.id).status() == 201
     expect ann.add_swap(1).status() == 401
   })
 }
@@ -309,7 +319,7 @@ test "a retry doesn't register a batch twice, even if a reply is lost" {
   with_server(() => {
     swap = add_quilter("host").add_swap(1).int_at("id")
     ann = add_member(swap, "ann", 0)
-    retrier = Quilter { id: ann.id, client: ann.client.with_header("idempotency-key", "k") }
+    retrier = ann.with_idempotency_key("k")
     _ = simulate(only: [:lost_reply], () => retrier.register(swap, batch("ann", 2)))
     expect retrier.register(swap, batch("ann", 2)).status() == 201
     expect ann.blocks(swap).int_at("items.size") == 2
@@ -418,16 +428,16 @@ test "only the host is told what goes in each envelope, and only once the swap i
     _ = host.close(swap)
 
     envelope = host.client.get("{path}/{ann.id}")
-    expect envelope.text_at("member.name") == "quilter0" and envelope.int_at("blocks.size") == 1
-    expect envelope.text_at("blocks.0.description") == "quilter1's no. 0"
+    expect envelope.text_at("member.name") == "Ann" and envelope.int_at("blocks.size") == 1
+    expect envelope.text_at("blocks.0.description") == "Bo's no. 0"
     expect envelope.int_at("blocks.0.maker_id") == bo.id
-    expect envelope.text_at("blocks.0.maker_name") == "quilter1"
+    expect envelope.text_at("blocks.0.maker_name") == "Bo"
     expect host.client.get("{path}/{idle.id}").int_at("blocks.size") == 0
     expect host.client.get("{path}/{host.id}").status() == 404
 
     next = host.client.get("{path}?limit=2").text_at("next")
     expect host.client.get("{path}?after={next}").int_at("items.0.member.id") == idle.id
-    for client in [ann.client, admin()] {
+    for client in [ann.client, admin().client] {
       expect client.get(path).status() == 403 and client.get("{path}/{ann.id}").status() == 403
     }
   })
@@ -620,7 +630,7 @@ test "a check-in that races a close is wholly before it, or refused" {
   (status, closing_at) = (each("set_aside", "expected"), each(0, 1))
   with_server(() => {
     // Any other host's changes already take turns, by the lock on their account.
-    host = Quilter { id: 1, client: admin() }
+    host = admin()
     swap = host.add_swap(1).int_at("id")
     late = ["ann", "bo", "cy"].map(name => add_member(swap, name, 2).block_ids(swap)[1])
     replies = simulate(only: [], () => tasks.map_index(2, at => {
@@ -658,7 +668,7 @@ const old_deal: Sql = """
 test "swaps from before check-in have every block arrived, and a closed one keeps its deal" {
   old_steps = database.Migrations.steps[..22]
   test_db.run(main, old_steps, inserts: [old_rows, old_deal], () => {
-    host = Quilter { id: 1, client: admin() }
+    host = admin()
     expect host.client.get("/swaps/1/envelopes/2").int_at("blocks.0.id") == 2
     for swap in [1, 2] {
       expect host.sees_open(swap) == (swap == 2)
@@ -675,14 +685,6 @@ fn Quilter.rename(self, id: Int, name: Str) -> Reply {
   @client.put("/accounts/{id}/name", json.object().text("name", name).finish())
 }
 
-fn staff() -> Quilter { Quilter { id: 1, client: admin() } }
-
-// An open swap with a cap of 1, whose members each register `count` blocks.
-fn gather_named(names: [Str], count: Int) -> Gathering {
-  Gathering { swap, host, members: _ } = gather(1, [])
-  Gathering { swap, host, members: names.map(name => add_member(swap, name, count)) }
-}
-
 fn stored_accounts() -> List<List<Text?>> {
   test_db.rows("select id, name, role, token_hash::text from account order by id")
 }
@@ -697,13 +699,13 @@ test "a quilter renames herself, and keeps her token and her role" {
     }
 
     expect ann.client.get("/swaps").status() == 200
-    expect ann.client.post("/accounts", `{"name":"New","role":"quilter"}`).status() == 403
+    expect ann.add_account("New", "quilter").status() == 403
   })
 }
 
 test "a new name is in the member list, and then on the envelopes" {
   with_server(() => {
-    Gathering { swap, host, members } = gather_named(["Ann", "Bo"], 1)
+    Gathering { swap, host, members } = gather(1, [1, 1])
     (ann, bo) = (members[0], members[1])
     expect ann.rename(ann.id, "Anne").status() == 200
     expect host.member_names(swap) == ["Anne", "Bo"] and host.counts(swap) == [(1, 0, 0), (1, 0, 0)]
@@ -717,22 +719,22 @@ test "a new name is in the member list, and then on the envelopes" {
 test "staff rename any account, and the name shows in each of its open swaps" {
   is_admin = each(true, false)
   with_server(() => {
-    Gathering { swap, host, members } = gather_named(["Bo"], 0)
-    (bo, other) = (members[0], host.add_swap(1).int_at("id"))
-    _ = bo.join(other)
-    clerk = if is_admin { staff() } else { add_quilter("clerk", "staff") }
-    renamed = clerk.rename(bo.id, "Beau")
-    expect renamed.status() == 200 and renamed.int_at("id") == bo.id
-    expect bo.member_names(swap) == ["Beau"] and bo.member_names(other) == ["Beau"]
+    Gathering { swap, host, members } = gather(1, [0])
+    (ann, other) = (members[0], host.add_swap(1).int_at("id"))
+    _ = ann.join(other)
+    clerk = if is_admin { admin() } else { add_quilter("clerk", "staff") }
+    renamed = clerk.rename(ann.id, "Anne")
+    expect renamed.status() == 200 and renamed.int_at("id") == ann.id
+    expect ann.member_names(swap) == ["Anne"] and ann.member_names(other) == ["Anne"]
 
-    expect bo.rename(bo.id, "Bo").status() == 200
-    expect bo.member_names(swap) == ["Bo"] and bo.member_names(other) == ["Bo"]
+    expect ann.rename(ann.id, "Ann").status() == 200
+    expect ann.member_names(swap) == ["Ann"] and ann.member_names(other) == ["Ann"]
   })
 }
 
 test "nobody else renames a quilter, or learns whether an account exists" {
   with_server(() => {
-    Gathering { swap, host, members } = gather_named(["Ann", "Bo"], 0)
+    Gathering { swap, host, members } = gather(1, [0, 0])
     (ann, bo, before) = (members[0], members[1], stored_accounts())
     refused = bo.rename(ann.id, "Anne")
     for reply in [
@@ -745,14 +747,14 @@ test "nobody else renames a quilter, or learns whether an account exists" {
     }
 
     expect anonymous().put("/accounts/{ann.id}/name", `{"name":"Anne"}`).status() == 401
-    expect staff().rename(999999, "Anne").status() == 404
+    expect admin().rename(999999, "Anne").status() == 404
     expect host.member_names(swap) == ["Ann", "Bo"] and stored_accounts() == before
   })
 }
 
 test "a new name has 1 to 100 characters, and comes with no other field" {
   with_server(() => {
-    Gathering { swap, host, members } = gather_named(["Ann"], 0)
+    Gathering { swap, host, members } = gather(1, [0])
     (ann, before) = (members[0], stored_accounts())
     for name in ["", "x".repeat(101), "a\0b"] { expect ann.rename(ann.id, name).status() == 400 }
     for body in [`{}`, `{"name":null}`, `{"name": "Anne", "role": "staff"}`] {
@@ -768,7 +770,7 @@ test "a new name has 1 to 100 characters, and comes with no other field" {
 
 test "two makers with the same name are still told apart" {
   with_server(() => {
-    Gathering { swap, host, members } = gather_named(["Ann", "Bo", "Cy"], 2)
+    Gathering { swap, host, members } = gather(1, [2, 2, 2])
     (ann, bo, cy) = (members[0], members[1], members[2])
     expect cy.rename(cy.id, "Ann").status() == 200 and host.close(swap).status() == 200
     expect host.labels(swap)[1] == ("Bo", ["Ann", "Ann"])
@@ -779,7 +781,7 @@ test "two makers with the same name are still told apart" {
 
 test "a rename leaves a closed swap as it was, and reaches one that closes later" {
   with_server(() => {
-    Gathering { swap, host, members } = gather_named(["Ann", "Bo"], 1)
+    Gathering { swap, host, members } = gather(1, [1, 1])
     (ann, later) = (members[0], host.add_swap(1).int_at("id"))
     for member in members { _ = (member.join(later), member.register(later, ["Star"])) }
     expect host.close(swap).status() == 200
@@ -796,7 +798,7 @@ test "a rename leaves a closed swap as it was, and reaches one that closes later
 
 test "a swap from before renaming keeps the names that it closed with" {
   test_db.run(main, database.Migrations.steps[..32], inserts: [old_rows, old_deal], () => {
-    host = staff()
+    host = admin()
     expect host.rename(2, "Anne").status() == 200
     expect host.member_names(1) == ["ann", "bo"] and host.member_names(2) == ["Anne", "bo"]
     expect host.close(1).status() == 200 and host.close(2).status() == 200
@@ -834,7 +836,7 @@ fn expect_just_these_members(host: Quilter, swap: Int, ids: [Int]) {
 
 test "a saved name can't add someone to a closed swap" {
   with_server(() => {
-    Gathering { swap, host, members } = gather_named(["Ann", "Bo"], 1)
+    Gathering { swap, host, members } = gather(1, [1, 1])
     cy = add_quilter("Cy")
     expect host.close(swap).status() == 200
     for id in [cy.id, 999999] { expect not is_committed([save_name(swap, id)]) }
@@ -846,7 +848,7 @@ test "a saved name can't add someone to a closed swap" {
 
 test "a saved name can't keep someone from joining an open swap" {
   with_server(() => {
-    Gathering { swap, host, members } = gather_named(["Ann", "Bo"], 1)
+    Gathering { swap, host, members } = gather(1, [1, 1])
     (ann, bo, cy) = (members[0], members[1], add_quilter("Cy"))
     expect not is_committed([save_name(swap, cy.id)])
 
@@ -872,7 +874,7 @@ test "an upgrade removes the saved names of those who never joined, and no other
     database.Migrations.steps[..36],
     inserts: [old_rows, old_deal_with_strays],
     () => {
-      (host, cy) = (staff(), Quilter { id: 4, client: with_new_token("cy", 4) })
+      (host, cy) = (admin(), with_new_token("cy", 4))
       expect host.labels(1) == [("Ann", ["Bo"]), ("Bo", ["Ann"])]
       expect host.envelope_ids(1) == [([2], []), ([1], [])]
 
@@ -922,7 +924,7 @@ test "whatever rows are written, the envelopes are for the members at the close"
 ) {
   set_time_limit(5m)
   with_server(() => {
-    Gathering { swap, host, members: _ } = gather_named(["Ann", "Bo"], 0)
+    Gathering { swap, host, members: _ } = gather(1, [0, 0])
     for writes in transactions { _ = is_committed(writes.map(Write.statement)) }
     members = items<Member>(host.members(swap))
     expect host.close(swap).status() == 200
@@ -1207,7 +1209,7 @@ fn Model.act(edit self, action: Action, people: [Quilter], swap: Int) {
       }
     }
     :rename(by, renamed, number) => {
-      (caller, name) = (if by is some(who) { copy people[who] } else { staff() }, "name {number}")
+      (caller, name) = (if by is some(who) { copy people[who] } else { admin() }, "name {number}")
       is_allowed = by is none or by == some(renamed)
       expect caller.rename(people[renamed].id, name).status() == if is_allowed { 200 } else { 403 }
       if is_allowed and not @is_closed { @names[renamed] = name }
@@ -1362,7 +1364,7 @@ test "a rename that races a close is on all of the envelopes or none, for good" 
   set_time_limit(120s)
   closing_at = each(0, 1)
   with_server(() => {
-    Gathering { swap, host, members } = gather_named(["Ann", "Bo"], 1)
+    Gathering { swap, host, members } = gather(1, [1, 1])
     ann = members[0]
     seen = simulate(only: [], () => tasks.map_index(2, at => {
       if at != closing_at {
@@ -1398,7 +1400,7 @@ test "a swap never goes back to an earlier name, wherever in its close the renam
     (ann, host) = (add_quilter("0"), add_quilter("host", "staff"))
     swap = host.add_swap(1).int_at("id")
     _ = (ann.join(swap), ann.register(swap, ["Star"]), add_member(swap, "Bo", 1))
-    renamer = [ann, host, staff(), add_quilter("clerk", "staff")][renamer_at]
+    renamer = [ann, host, admin(), add_quilter("clerk", "staff")][renamer_at]
     seen = tasks.map_index(3, step => {
       wait(1s * step)
       var names = List<Text>()
@@ -1436,11 +1438,11 @@ test "two staff can rename each other at once" {
 
 test "a retried rename doesn't undo a later one" {
   with_server(() => {
-    Gathering { swap, host, members } = gather_named(["Ann"], 0)
+    Gathering { swap, host, members } = gather(1, [0])
     ann = members[0]
-    retrier = Quilter { id: ann.id, client: ann.client.with_header("idempotency-key", "k") }
+    retrier = ann.with_idempotency_key("k")
     first = retrier.rename(ann.id, "Anne")
-    expect first.status() == 200 and staff().rename(ann.id, "Anna").status() == 200
+    expect first.status() == 200 and admin().rename(ann.id, "Anna").status() == 200
     expect retrier.rename(ann.id, "Anne").body == first.body and host.member_names(swap) == ["Anna"]
   })
 }
@@ -1501,7 +1503,7 @@ fn Quilter.call_as_token_ends(self, method: Str, path: Str, body: Str) -> Reply 
   replies = tasks.map([true, false], is_slow => {
     if is_slow { return @client.with_slow_body(2s).call(method, path, body) }
     wait(1s)
-    admin().post("/accounts/{@id}/token", "")
+    admin().issue_token(@id)
   })
 
   expect replies[1].status() == 201
@@ -1536,7 +1538,7 @@ test "no route makes a change whose token was replaced on the way" {
 
     var served = List<Text>()
     for (method, pattern) in routes {
-      thief = Quilter { id, client: with_new_token("stolen", id) }
+      thief = with_new_token("stolen", id)
       path = scenarios.fill_in_path(pattern, ["1"])[0]
       reply = thief.call_as_token_ends(method, path, valid_body(pattern))
       if reply.status() != 401 { served.push("{method} {pattern}") }
@@ -1570,7 +1572,7 @@ test "a change that's waiting for its swap isn't saved after its token is replac
       match step {
         0 => keep_busy(swap, 5s)
         1 => _ = members[0].register(swap, ["Late"])
-        else => _ = with_new_token("quilter0", members[0].id)
+        else => _ = with_new_token("Ann", members[0].id)
       }
 
       host.blocks(swap).int_at("items.size")
@@ -1633,7 +1635,7 @@ test "unfinished requests get their own token's next one a 429, but not a new to
 
       wait(1s)
       expect ann.add_swap(1).status() == 429
-      expect with_new_token("ann", ann.id).get("/swaps").int_at("items.size") == 0
+      expect with_new_token("ann", ann.id).client.get("/swaps").int_at("items.size") == 0
     })
   })
 }
@@ -1671,7 +1673,7 @@ fn set_up_guild(name: Str) -> Customer {
   (one, two) = (members[0], members[1])
   Customer {
     people: [host.client, one.client, two.client],
-    staff: [admin()],
+    staff: [admin().client],
     staff_only: ["/accounts", "/accounts/:id/token"],
     refused: [
       (one.client, "/swaps/:swap_id/cap"),
@@ -1683,17 +1685,23 @@ fn set_up_guild(name: Str) -> Customer {
     never_changes: [
       ([host.client, one.client], "select account::text from account where id = {two.id}"),
       ([one.client], "select id, role, token_hash::text from account where id = {one.id}"),
-      ([one.client, admin()], "select * from swap where host_id = {host.id}"),
-      ([one.client, admin()], "select * from block where maker_id = {two.id}"),
-      ([one.client, admin()], "select * from member where account_id = {two.id}"),
-      ([host.client, one.client, admin()], "select * from swap where id = {closed}"),
-      ([host.client, one.client, admin()], "select * from member where swap_id = {closed}"),
-      ([host.client, one.client, admin()], "select * from block where swap_id = {closed}"),
-      ([host.client, one.client, admin()], "select * from allocation where swap_id = {closed}"),
-      ([host.client, one.client, admin()], "select * from name_at_close where swap_id = {closed}"),
+      ([one.client, admin().client], "select * from swap where host_id = {host.id}"),
+      ([one.client, admin().client], "select * from block where maker_id = {two.id}"),
+      ([one.client, admin().client], "select * from member where account_id = {two.id}"),
+      ([host.client, one.client, admin().client], "select * from swap where id = {closed}"),
+      ([host.client, one.client, admin().client], "select * from member where swap_id = {closed}"),
+      ([host.client, one.client, admin().client], "select * from block where swap_id = {closed}"),
+      (
+        [host.client, one.client, admin().client],
+        "select * from allocation where swap_id = {closed}",
+      ),
+      (
+        [host.client, one.client, admin().client],
+        "select * from name_at_close where swap_id = {closed}",
+      ),
     ],
     never_sees: [
-      ([one.client, admin()], "select description from block where maker_id = {two.id}"),
+      ([one.client, admin().client], "select description from block where maker_id = {two.id}"),
     ],
   }
 }
@@ -1721,7 +1729,7 @@ test "only its maker and the host can tell what a block is, even once it's dealt
   two_worlds.run(with_server, worlds => {
     Gathering { swap, host, members } = gather(1, [0, 1])
     (ann, bo, stranger) = (members[0], members[1], add_quilter("stranger"))
-    outsiders = [bo.client, stranger.client, admin(), anonymous()]
+    outsiders = [bo.client, stranger.client, admin().client, anonymous()]
     added = worlds.secretly_either(
       owner: host.client,
       outsiders,
