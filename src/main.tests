@@ -797,7 +797,8 @@ test "a rename leaves a closed swap as it was, and reaches one that closes later
 }
 
 test "a swap from before renaming keeps the names that it closed with" {
-  test_db.run(main, database.Migrations.steps[..32], inserts: [old_rows, old_deal], () => {
+  old_steps = database.Migrations.steps[..32]
+  test_db.run(main, old_steps, inserts: [old_rows, old_deal], () => {
     host = admin()
     expect host.rename(2, "Anne").status() == 200
     expect host.member_names(1) == ["ann", "bo"] and host.member_names(2) == ["Anne", "bo"]
@@ -869,20 +870,16 @@ const old_deal_with_strays: Sql = """
   """
 
 test "an upgrade removes the saved names of those who never joined, and no others" {
-  test_db.run(
-    main,
-    database.Migrations.steps[..36],
-    inserts: [old_rows, old_deal_with_strays],
-    () => {
-      (host, cy) = (admin(), with_new_token("cy", 4))
-      expect host.labels(1) == [("Ann", ["Bo"]), ("Bo", ["Ann"])]
-      expect host.envelope_ids(1) == [([2], []), ([1], [])]
+  old_steps = database.Migrations.steps[..36]
+  test_db.run(main, old_steps, inserts: [old_rows, old_deal_with_strays], () => {
+    (host, cy) = (admin(), with_new_token("cy", 4))
+    expect host.labels(1) == [("Ann", ["Bo"]), ("Bo", ["Ann"])]
+    expect host.envelope_ids(1) == [([2], []), ([1], [])]
 
-      expect cy.join(2).status() == 204 and host.close(2).status() == 200
-      expect host.labels(2) == [("ann", ["bo"]), ("bo", ["ann"]), ("cy", [])]
-      expect not is_committed(["update name_at_close set name = 'x'"])
-    },
-  )
+    expect cy.join(2).status() == 204 and host.close(2).status() == 200
+    expect host.labels(2) == [("ann", ["bo"]), ("bo", ["ann"]), ("cy", [])]
+    expect not is_committed(["update name_at_close set name = 'x'"])
+  })
 }
 
 // The host is account 2, Ann and Bo are 3 and 4, and there's no 5.
@@ -1064,8 +1061,11 @@ test "if only one member's blocks have arrived, they're all surplus" {
 
 // ## A plain model
 
-// These are positions in the list of people, and the first is the host.
+// A position in the list of people, who are the host, Ann, Bo and Cy.
 type Person = Int where 0 <= it <= 3
+
+const the_host: Person = 0
+
 type Few = Int where 1 <= it <= 3
 type NameNumber = Int where 0 <= it <= 9
 type Status = expected | arrived | set_aside
@@ -1156,7 +1156,7 @@ fn ids_of(blocks: [ModelBlock], maker: Int) -> List<Int> {
 }
 
 fn Model.is_held_from(self, who: Int, block: ModelBlock) -> Bool {
-  @check_in and who != 0 and block.status != :expected
+  @check_in and who != the_host and block.status != :expected
 }
 
 // Sends the action, expects the status that the rules give it, and makes the same change here.
@@ -1169,7 +1169,7 @@ fn Model.act(edit self, action: Action, people: [Quilter], swap: Int) {
     :remove(who, member) => {
       is_held = @blocks.any(block => block.maker == member and @is_held_from(who, block))
       if_open = if not @members.has(member) { 404 } else if is_held { 409 } else { 204 }
-      status = @status(who == member or who == 0, if_open)
+      status = @status(who == member or who == the_host, if_open)
       expect people[who].remove(swap, people[member]).status() == status
       if status == 204 {
         _ = @members.swap_remove(member)
@@ -1190,19 +1190,19 @@ fn Model.act(edit self, action: Action, people: [Quilter], swap: Int) {
     :withdraw(who, maker) => {
       at = @blocks.find_where(block => block.maker == maker) else return
       if_theirs = if @is_held_from(who, @blocks[at]) { 409 } else { 204 }
-      status = @status(true, if who == maker or who == 0 { if_theirs } else { 404 })
+      status = @status(true, if who == maker or who == the_host { if_theirs } else { 404 })
       expect people[who].withdraw(swap, @blocks[at].id).status() == status
       if status == 204 { _ = @blocks.remove(at) }
     }
     :set_cap(who, cap) => {
-      status = @status(who == 0, 200)
+      status = @status(who == the_host, 200)
       expect people[who].set_cap(swap, cap).status() == status
       if status == 200 { @cap = cap }
     }
     :check_in(who, maker, count, marked) => {
       ids = ids_of(@blocks, maker)
       chosen = ids.first_items(count)
-      status = if chosen.is_empty() { 400 } else { @status(who == 0, 200) }
+      status = if chosen.is_empty() { 400 } else { @status(who == the_host, 200) }
       expect people[who].check_in(swap, chosen, marked.name).status() == status
       for edit block in @blocks {
         if status == 200 and chosen.has(block.id) { block.status = marked }
@@ -1216,13 +1216,13 @@ fn Model.act(edit self, action: Action, people: [Quilter], swap: Int) {
     }
     :preview(who) => {
       reply = people[who].preview(swap)
-      expect reply.status() == @status(who == 0, 200)
+      expect reply.status() == @status(who == the_host, 200)
       if reply.status() == 200 { expect reply.body == json.encode(@preview(people)) }
     }
     :close(who, without_expected) => {
       reply = people[who].client.post("/swaps/{swap}/close?without_expected={without_expected}", "")
       must_wait = not without_expected and @blocks.any(block => block.status == :expected)
-      if who != 0 {
+      if who != the_host {
         expect reply.status() == 403
       } else if must_wait and not @is_closed {
         expect is_conflict(reply, "blocks_expected")
@@ -1241,7 +1241,7 @@ fn Model.status(self, is_allowed: Bool, if_open: Int) -> Int {
 }
 
 fn Model.expect_shown(self, people: [Quilter], swap: Int) {
-  host = people[0]
+  host = people[the_host]
   expect host.sees_open(swap) != @is_closed
   expect host.client.get("/swaps/{swap}").int_at("cap") == @cap
 
@@ -1272,10 +1272,10 @@ fn expect_as_modeled(check_in: Bool, opening: [Action], actions: Actions) {
   with_server(() => {
     names: List<Text> = ["host", "ann", "bo", "cy"]
     people = names.map(name => add_quilter(name))
-    added = if check_in { people[0].add_check_in_swap(2) } else { people[0].add_swap(2) }
-    swap = added.int_at("id")
+    host = people[the_host]
+    swap = (if check_in { host.add_check_in_swap(2) } else { host.add_swap(2) }).int_at("id")
     var model = Model { cap: 2, check_in, names }, envelopes: Text? = none
-    closing: List<Action> = [:preview(0), :close(0, false), :close(0, true)]
+    closing: List<Action> = [:preview(the_host), :close(the_host, false), :close(the_host, true)]
 
     // Repeating the actions only repeats their names, so this one comes only after the close.
     renaming: List<Action> = [:rename(none, 1, 0)]
@@ -1284,9 +1284,9 @@ fn expect_as_modeled(check_in: Bool, opening: [Action], actions: Actions) {
       model.expect_shown(people, swap)
       if not model.is_closed { continue }
 
-      shown = people[0].envelopes(swap)
+      shown = host.envelopes(swap)
       if envelopes is none {
-        expect_fair_envelopes(people[0], swap)
+        expect_fair_envelopes(host, swap)
         model.expect_labeled(people, shown)
         envelopes = shown.body
       }
@@ -1311,7 +1311,10 @@ test "the server agrees with a plain model of a check-in swap" (
   actions: Actions,
 ) {
   set_time_limit(5m)
-  arrivals: List<Action> = [:check_in(0, 1, first, :arrived), :check_in(0, 2, second, :arrived)]
+  arrivals: List<Action> = [
+    :check_in(the_host, 1, first, :arrived),
+    :check_in(the_host, 2, second, :arrived),
+  ]
   expect_as_modeled(true, two_batches(3, 3) + arrivals, actions)
 }
 
@@ -1383,7 +1386,8 @@ test "a rename that races a close is on all of the envelopes or none, for good" 
   })
 }
 
-// The close is held up at each table that it writes. It writes the last of these as it commits.
+// Each of these holds up a close at one of the tables that it writes. st_rule_turns belongs to
+// server/db_rules, which writes to it as it checks the rules, so that one holds up the commit.
 fn stalls() -> List<sql.Statement> {
   [
     "lock table allocation in share mode",
@@ -1397,6 +1401,7 @@ test "a swap never goes back to an earlier name, wherever in its close the renam
   set_time_limit(5m)
   (stall_at, renamer_at) = (each(0..stalls().size), each(0..4))
   with_server(() => {
+    // Ann's names count up from 0, so that an earlier one sorts first.
     (ann, host) = (add_quilter("0"), add_quilter("host", "staff"))
     swap = host.add_swap(1).int_at("id")
     _ = (ann.join(swap), ann.register(swap, ["Star"]), add_member(swap, "Bo", 1))
@@ -1489,11 +1494,17 @@ test "whatever else fails during a close, all of the blocks are dealt or none" {
   expect_all_or_nothing((host, swap) => simulate(except: losses + hitches, () => host.close(swap)))
 }
 
+// These faults reset every connection just after the host has sent her close. She gets no answer,
+// but the server carries on and commits while the test is looking at the swap. A long search found
+// them, and `stet test --only outlives -v` shows what they do. An edit to the server can change
+// that, so this also expects that the host was cut off.
 test "a close that outlives its connection deals all of the blocks or none" {
   faults = "random_fault(step, 1), random_fault(step, 4), order(4046749472), dice(206381)"
-  expect_all_or_nothing(
-    (host, swap) => simulate(except: losses, replay: faults, () => host.close(swap))
-  )
+  expect_all_or_nothing((host, swap) => {
+    reply = simulate(except: losses, replay: faults, () => host.close(swap))
+    expect reply.end is not :status(_)
+    reply
+  })
 }
 
 // ## Replaced tokens
