@@ -666,7 +666,7 @@ const old_deal: Sql = """
   """
 
 test "swaps from before check-in have every block arrived, and a closed one keeps its deal" {
-  old_steps = database.Migrations.steps[..22]
+  old_steps = database.steps_before_check_in
   test_db.run(main, old_steps, inserts: [old_rows, old_deal], () => {
     host = admin()
     expect host.client.get("/swaps/1/envelopes/2").int_at("blocks.0.id") == 2
@@ -797,7 +797,7 @@ test "a rename leaves a closed swap as it was, and reaches one that closes later
 }
 
 test "a swap from before renaming keeps the names that it closed with" {
-  old_steps = database.Migrations.steps[..32]
+  old_steps = database.steps_before_renaming
   test_db.run(main, old_steps, inserts: [old_rows, old_deal], () => {
     host = admin()
     expect host.rename(2, "Anne").status() == 200
@@ -870,7 +870,7 @@ const old_deal_with_strays: Sql = """
   """
 
 test "an upgrade removes the saved names of those who never joined, and no others" {
-  old_steps = database.Migrations.steps[..36]
+  old_steps = database.steps_allowing_stray_names
   test_db.run(main, old_steps, inserts: [old_rows, old_deal_with_strays], () => {
     (host, cy) = (admin(), with_new_token("cy", 4))
     expect host.labels(1) == [("Ann", ["Bo"]), ("Bo", ["Ann"])]
