@@ -1,4 +1,46 @@
 // The tables, and the rules that the database checks before each commit.
+//
+// The steps below are a history, so they include rules that were later dropped. Apart from the
+// tables' keys, these are the rules in force today. A test compares this list with the database.
+//
+// The deal
+// - each_dealt_as_many_as_arrived: Everyone gets as many as they sent, and none until the close.
+// - only_arrived_is_dealt: No block that's expected or set aside is dealt.
+// - not_their_own: Nobody is dealt a block of their own.
+// - within_cap: Nobody is dealt more than the cap from one maker.
+// - allocation_is_never_edited
+// - allocation_is_never_deleted
+//
+// Swaps
+// - swap_cap_check: A cap is at least 1.
+// - closed_swap_is_final: A closed swap's row can't be updated.
+// - check_in_never_changes
+// - swap_is_never_deleted
+//
+// Members
+// - member_joins_open_swap
+// - member_leaves_open_swap
+// - member_is_never_edited
+//
+// Blocks
+// - known_status: A block is expected, arrived or set aside.
+// - only_status_is_edited
+// - block_joins_open_swap
+// - block_changes_in_open_swap
+// - block_leaves_open_swap
+//
+// The names that a swap closed with
+// - named_exactly_when_closed: A member has a saved name exactly when the swap is closed.
+// - only_members_are_named
+// - name_at_close_is_never_edited
+// - name_at_close_is_never_deleted
+//
+// Quotas
+// - swaps_per_host: 10,000
+// - members_per_swap: 500
+// - blocks_per_swap: 50,000
+// - blocks_per_member: 1,000
+
 import server/db
 import server/db_rules
 import server/idempotency_sql
@@ -96,8 +138,10 @@ pub const steps_before_check_in: List<db.Step> = [
       """,
   ),
 
-  // No route should be able to break the rules below. They're for one that has a bug, and for
-  // other programs.
+  // No route should be able to break the rules from here on. They're for one that has a bug, and
+  // for other programs.
+
+  // DROPPED. each_dealt_as_many_as_arrived is today's rule.
   db_rules.always(
     "dealt_exactly_when_closed",
     "member",
@@ -109,6 +153,7 @@ pub const steps_before_check_in: List<db.Step> = [
           and swap.closed_at is not null)
       """,
   ),
+
   db_rules.always(
     "within_cap",
     "swap",
@@ -124,7 +169,10 @@ pub const steps_before_check_in: List<db.Step> = [
     "block",
     "exists (select 1 from swap where id = new.swap_id and closed_at is null)",
   ),
+
+  // DROPPED. only_status_is_edited and block_changes_in_open_swap are today's rules.
   db_rules.on_update("block_is_never_edited", "block", "false"),
+
   db_rules.on_update("allocation_is_never_edited", "allocation", "false"),
   db_rules.on_delete("allocation_is_never_deleted", "allocation", "false"),
 
@@ -154,6 +202,8 @@ pub const steps_before_renaming: List<db.Step> = steps_before_check_in + [
         constraint known_status check (status in ('expected', 'arrived', 'set_aside'))
       """,
   ),
+
+  // DROPPED. each_dealt_as_many_as_arrived is today's rule.
   db_rules.always(
     "dealt_as_many_as_arrived",
     "member",
@@ -235,7 +285,7 @@ pub const steps_allowing_stray_names: List<db.Step> = steps_before_renaming + [
 pub type Migrations {}
 
 // At startup the server runs any of these that it hasn't run before. To change a table, add a step
-// at the end, and never edit or move one that has run.
+// at the end, and never edit or move one that has run. If it drops a rule, mark that as DROPPED.
 pub Migrations is db.Schema {
   steps = steps_allowing_stray_names + [
     // This has no join, so it reads a swap's rows once whatever Postgres's statistics say. As a

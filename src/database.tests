@@ -57,6 +57,23 @@ fn is_refused_by(rule: Str, transactions: [List<sql.Statement>]) -> Bool {
   refusal(transactions) is some(why) and why.contains(rule)
 }
 
+const source: Str = embed "database.stet"
+
+// server/db_rules makes a function for each of its rules, and the rest are check constraints.
+test "the list at the top of database.stet has just the rules in force" {
+  listed = source.lines().filter_map(line => line.strip_prefix("// - ")?.cut(':').0)
+  in_force = test_db.connect(connection => with db.Pool = db.new_pool(), db.Db = connection {
+    db.all<Text>("""
+      select replace(proname, 'st_rule_', '') from pg_proc where starts_with(proname, 'st_rule_')
+      union all
+      select conname::text from pg_constraint
+      where contype = 'c' and connamespace = current_schema()::regnamespace
+      """)
+  })
+
+  expect listed.sorted().join(" ") == in_force.sorted().join(" ")
+}
+
 test "a fair deal is accepted" {
   expect refusal([open_swap(), [fair_deal(), close()]]) is none
 }
