@@ -1,6 +1,5 @@
 // These tests run the real server beside an empty database, on a simulated network and clock.
 import json { Json }
-import keys { FakeKeys }
 import sim
 import sql
 import tasks
@@ -11,185 +10,19 @@ import server/scenarios {
 }
 import server/test_db
 import server/two_worlds
-
-with scenarios
-
-const admin_token: Str = "the admin's token for tests"
-
-// The test database accepts any client, so its password is empty.
-with Keys, KeyChecks =
-  FakeKeys.with_keys([("DATABASE_URL", "".bytes), ("ADMIN_TOKEN", admin_token.bytes)])
-
-fn with_server(scene: fn()) { test_db.run(main, database.Migrations.steps, scene) }
-
-data Quilter { id: Int, client: TestClient }
-
-fn with_token(name: Str, id: Int, token: Str) -> Quilter {
-  Quilter { id, client: as_user(name).with_header("authorization", "Bearer {token}") }
+import ./scenes/helpers/client { Quilter, valid_body }
+import ./scenes/helpers/direct {
+  hold_lock, is_committed, keep_busy, stored_accounts, stored_allocations,
+}
+import ./scenes/helpers/fairness { expect_fair_envelopes }
+import ./scenes/helpers/replies {
+  Block, Envelope, Extra, Member, Previewed, Waiting, is_conflict, items,
+}
+import ./scenes/helpers/setup {
+  Gathering, add_member, add_quilter, admin, batch, gather, with_new_token,
 }
 
-fn admin() -> Quilter { with_token("admin", 1, admin_token) }
-
-fn with_new_token(name: Str, id: Int) -> Quilter {
-  with_token(name, id, admin().issue_token(id).text_at("token"))
-}
-
-fn add_quilter(name: Str, role: Str = "quilter") -> Quilter {
-  with_new_token(name, admin().add_account(name, role).int_at("id"))
-}
-
-fn Quilter.with_idempotency_key(self, key: Str) -> Quilter {
-  Quilter { id: @id, client: @client.with_header("idempotency-key", key) }
-}
-
-fn Quilter.add_account(self, name: Str, role: Str) -> Reply {
-  @client.post("/accounts", json.object().text("name", name).text("role", role).finish())
-}
-
-fn Quilter.issue_token(self, id: Int) -> Reply { @client.post("/accounts/{id}/token", "") }
-
-fn Quilter.add_swap(self, cap: Int, name: Str = "Stars") -> Reply {
-  @client.post("/swaps", json.object().text("name", name).int("cap", cap).finish())
-}
-
-fn Quilter.add_check_in_swap(self, cap: Int) -> Reply {
-  body = json.object().text("name", "Stars").int("cap", cap).put("check_in", true).finish()
-  @client.post("/swaps", body)
-}
-
-fn Quilter.set_cap(self, swap: Int, cap: Int) -> Reply {
-  @client.put("/swaps/{swap}/cap", json.object().int("cap", cap).finish())
-}
-
-fn Quilter.join(self, swap: Int) -> Reply { @client.post("/swaps/{swap}/members", "") }
-
-fn Quilter.members(self, swap: Int) -> Reply { @client.get("/swaps/{swap}/members") }
-
-fn Quilter.remove(self, swap: Int, member: Quilter) -> Reply {
-  @client.delete("/swaps/{swap}/members/{member.id}")
-}
-
-fn Quilter.register(self, swap: Int, descriptions: [Text]) -> Reply {
-  @client.post("/swaps/{swap}/blocks", json.object().put("descriptions", descriptions).finish())
-}
-
-fn Quilter.blocks(self, swap: Int) -> Reply { @client.get("/swaps/{swap}/blocks") }
-
-fn Quilter.check_in(self, swap: Int, block_ids: [Int], status: Str) -> Reply {
-  body = json.object().put("block_ids", block_ids).text("status", status).finish()
-  @client.post("/swaps/{swap}/check-in", body)
-}
-
-fn Quilter.withdraw(self, swap: Int, block: Int) -> Reply {
-  @client.delete("/swaps/{swap}/blocks/{block}")
-}
-
-fn batch(name: Str, count: Int) -> List<Text> { List.filled_by(count, i => "{name}'s no. {i}") }
-
-// Adds a quilter who joins the swap and registers this many blocks.
-fn add_member(swap: Int, name: Str, count: Int) -> Quilter {
-  member = add_quilter(name)
-  expect member.join(swap).status() == 204
-  if count > 0 {
-    expect member.register(swap, batch(name, count)).status() == 201
-  }
-
-  member
-}
-
-fn Quilter.close(self, swap: Int) -> Reply { @client.post("/swaps/{swap}/close", "") }
-
-fn Quilter.close_without_expected(self, swap: Int) -> Reply {
-  @client.post("/swaps/{swap}/close?without_expected=true", "")
-}
-
-fn Quilter.preview(self, swap: Int) -> Reply { @client.get("/swaps/{swap}/preview") }
-
-fn Quilter.envelopes(self, swap: Int) -> Reply { @client.get("/swaps/{swap}/envelopes") }
-
-fn is_conflict(reply: Reply, code: Str) -> Bool {
-  reply.status() == 409 and reply.text_at("code") == code
-}
-
-fn Quilter.sees_open(self, swap: Int) -> Bool {
-  @client.get("/swaps/{swap}").json_at("closed_at") == "null"
-}
-
-data Member is Json {
-  id: Int,
-  name: Text,
-  blocks_sent: Int,
-  blocks_expected: Int,
-  blocks_set_aside: Int,
-}
-
-data Block is Json { id: Int, maker_id: Int, description: Text, status: Text }
-
-data DealtBlock is Json {
-  id: Int,
-  maker_id: Int,
-  maker_name: Text,
-  description: Text,
-  status: Text,
-}
-
-fn DealtBlock.as_registered(self) -> Block {
-  Block { id: @id, maker_id: @maker_id, description: @description, status: @status }
-}
-
-data Envelope is Json { member: Member, blocks: List<DealtBlock>, returned: List<Block> }
-
-data Page<T> { items: List<T> }
-Page<T: Json> is Json
-
-fn items<T: Json + Owned>(page: Reply) -> List<T> { json.decode<Page<T>>(page.body).items }
-
-fn Quilter.member_names(self, swap: Int) -> List<Text> {
-  items<Member>(@members(swap)).map(member => copy member.name)
-}
-
-// How many of each member's blocks have arrived, are expected and are set aside.
-fn Quilter.counts(self, swap: Int) -> List<(Int, Int, Int)> {
-  members = items<Member>(@members(swap))
-  members.map(member => (member.blocks_sent, member.blocks_expected, member.blocks_set_aside))
-}
-
-fn Quilter.block_ids(self, swap: Int) -> List<Int> {
-  items<Block>(@blocks(swap)).map(block => block.id)
-}
-
-fn Quilter.statuses(self, swap: Int) -> List<Text> {
-  items<Block>(@blocks(swap)).map(block => copy block.status)
-}
-
-// The ids of each envelope's dealt blocks, and of its returned ones.
-fn Quilter.envelope_ids(self, swap: Int) -> List<(List<Int>, List<Int>)> {
-  envelopes = items<Envelope>(@envelopes(swap))
-  envelopes.map(one => (one.blocks.map(block => block.id), one.returned.map(block => block.id)))
-}
-
-// The name of each envelope's owner, and of the maker of each block in it.
-fn Quilter.labels(self, swap: Int) -> List<(Text, List<Text>)> {
-  envelopes = items<Envelope>(@envelopes(swap))
-  envelopes.map(one => (copy one.member.name, one.blocks.map(block => copy block.maker_name)))
-}
-
-data Gathering { swap: Int, host: Quilter, members: List<Quilter> }
-
-const member_names: List<Text> = ["Ann", "Bo", "Cy", "Di", "Ed", "Flo", "Gus", "Hal", "Ida", "Jo"]
-
-// An open swap, with a member for each count of blocks. They're Ann, Bo, Cy and so on.
-fn gather(cap: Int, counts: [Int], check_in: Bool = false) -> Gathering {
-  host = add_quilter("host")
-  swap = (if check_in { host.add_check_in_swap(cap) } else { host.add_swap(cap) }).int_at("id")
-  var members = List<Quilter>()
-  for at, count in counts { members.push(add_member(swap, member_names[at], count)) }
-  Gathering { swap, host, members }
-}
-
-fn stored_allocations() -> List<List<Text?>> {
-  test_db.rows("select * from allocation order by block_id")
-}
+with main
 
 // ## Accounts and swaps
 
@@ -400,24 +233,6 @@ test "nothing about a closed swap can be changed or previewed" {
 }
 
 // ## Envelopes
-
-// Holds what the host is told against what the members registered, by the spec's own words.
-fn expect_fair_envelopes(host: Quilter, swap: Int) {
-  cap = host.client.get("/swaps/{swap}").int_at("cap")
-  registered = items<Block>(host.blocks(swap))
-  sent = registered.filter(block => block.status == "arrived")
-  set_aside = registered.filter(block => block.status == "set_aside")
-  envelopes = items<Envelope>(host.envelopes(swap))
-  dealt = envelopes.flat_map(envelope => envelope.blocks.map(DealtBlock.as_registered))
-  expect dealt.sorted_by(block => (block.maker_id, block.id)) == sent
-  for envelope in envelopes {
-    makers = envelope.blocks.map(block => block.maker_id)
-    expect makers.size == sent.count(block => block.maker_id == envelope.member.id)
-    expect not makers.has(envelope.member.id)
-    expect makers.all(maker => makers.count(other => other == maker) <= cap)
-    expect envelope.returned == set_aside.filter(block => block.maker_id == envelope.member.id)
-  }
-}
 
 test "only the host is told what goes in each envelope, and only once the swap is closed" {
   with_server(() => {
@@ -666,8 +481,7 @@ const old_deal: Sql = """
   """
 
 test "swaps from before check-in have every block arrived, and a closed one keeps its deal" {
-  old_steps = database.steps_before_check_in
-  test_db.run(main, old_steps, inserts: [old_rows, old_deal], () => {
+  with_server_after(database.steps_before_check_in, [old_rows, old_deal], () => {
     host = admin()
     expect host.client.get("/swaps/1/envelopes/2").int_at("blocks.0.id") == 2
     for swap in [1, 2] {
@@ -680,14 +494,6 @@ test "swaps from before check-in have every block arrived, and a closed one keep
 }
 
 // ## Names
-
-fn Quilter.rename(self, id: Int, name: Str) -> Reply {
-  @client.put("/accounts/{id}/name", json.object().text("name", name).finish())
-}
-
-fn stored_accounts() -> List<List<Text?>> {
-  test_db.rows("select id, name, role, token_hash::text from account order by id")
-}
 
 test "a quilter renames herself, and keeps her token and her role" {
   with_server(() => {
@@ -797,8 +603,7 @@ test "a rename leaves a closed swap as it was, and reaches one that closes later
 }
 
 test "a swap from before renaming keeps the names that it closed with" {
-  old_steps = database.steps_before_renaming
-  test_db.run(main, old_steps, inserts: [old_rows, old_deal], () => {
+  with_server_after(database.steps_before_renaming, [old_rows, old_deal], () => {
     host = admin()
     expect host.rename(2, "Anne").status() == 200
     expect host.member_names(1) == ["ann", "bo"] and host.member_names(2) == ["Anne", "bo"]
@@ -811,19 +616,6 @@ test "a swap from before renaming keeps the names that it closed with" {
 }
 
 // ## Other programs' writes
-
-// Runs these as one transaction, as another program might.
-fn is_committed(statements: [sql.Statement]) -> Bool {
-  with db.Pool = db.new_pool(), Db = test_db.of_scene() {
-    db.transaction(tx => {
-      for statement in statements { tx.execute(statement) }
-    }) catch _ {
-      return false
-    }
-  }
-
-  true
-}
 
 fn save_name(swap: Int, id: Int) -> sql.Statement {
   "insert into name_at_close values ({swap}, {id}, 'Cy')"
@@ -870,8 +662,7 @@ const old_deal_with_strays: Sql = """
   """
 
 test "an upgrade removes the saved names of those who never joined, and no others" {
-  old_steps = database.steps_allowing_stray_names
-  test_db.run(main, old_steps, inserts: [old_rows, old_deal_with_strays], () => {
+  with_server_after(database.steps_allowing_stray_names, [old_rows, old_deal_with_strays], () => {
     (host, cy) = (admin(), with_new_token("cy", 4))
     expect host.labels(1) == [("Ann", ["Bo"]), ("Bo", ["Ann"])]
     expect host.envelope_ids(1) == [([2], []), ([1], [])]
@@ -934,18 +725,6 @@ test "whatever rows are written, the envelopes are for the members at the close"
 }
 
 // ## Previews
-
-data Waiting is Json { member_id: Int, count: Int }
-data Extra is Json { member_id: Int, block_ids: List<Int> }
-
-data Previewed {
-  has_deal: Bool,
-  least_cap: Int?,
-  waiting_for: List<Waiting> = [],
-  surplus: List<Extra> = [],
-}
-
-Previewed is Json { writes_null = true }
 
 fn expect_preview(host: Quilter, swap: Int, wanted: Previewed) {
   reply = host.preview(swap)
@@ -1529,16 +1308,6 @@ test "a stolen staff token can't get itself a new one once it's been replaced" {
   })
 }
 
-table valid_body(pattern: Str) -> Str {
-  "/accounts"                => `{"name":"New","role":"staff"}`
-  "/accounts/:id/name"       => `{"name":"New"}`
-  "/swaps"                   => `{"name":"New","cap":1}`
-  "/swaps/:swap_id/cap"      => `{"cap":2}`
-  "/swaps/:swap_id/blocks"   => `{"descriptions":["New"]}`
-  "/swaps/:swap_id/check-in" => `{"block_ids":[1],"status":"set_aside"}`
-  else                       => `{        }`
-}
-
 test "no route makes a change whose token was replaced on the way" {
   set_time_limit(120s)
   with_server(() => {
@@ -1557,22 +1326,6 @@ test "no route makes a change whose token was replaced on the way" {
 
     expect served == []
   })
-}
-
-fn hold_lock(lock: sql.Statement, time: Duration) {
-  var connection = test_db.of_scene()
-  connection.idle_transaction_timeout = none
-  with db.Pool = db.new_pool(), Db = connection {
-    db.transaction_no_retry(tx => {
-      _ = tx.execute_and_count(lock)
-      wait(time)
-    })
-  }
-}
-
-// Holds the swap's lock, as a long close does.
-fn keep_busy(swap: Int, time: Duration) {
-  hold_lock("select id from swap where id = {swap} for no key update", time)
 }
 
 test "a change that's waiting for its swap isn't saved after its token is replaced" {
@@ -1655,15 +1408,11 @@ test "unfinished requests get their own token's next one a 429, but not a new to
 
 // The test knows a row by its id, so no two tables here use the same ones.
 fn with_distinct_ids(scene: fn()) {
-  test_db.run(
-    main,
-    database.Migrations.steps,
-    inserts: [
-      "alter sequence swap_id_seq restart 100000",
-      "alter sequence block_id_seq restart 200000",
-    ],
-    scene,
-  )
+  restarts: List<Sql> = [
+    "alter sequence swap_id_seq restart 100000",
+    "alter sequence block_id_seq restart 200000",
+  ]
+  with_server_after(database.Migrations.steps, restarts, scene)
 }
 
 fn set_up_guild(name: Str) -> Customer {
