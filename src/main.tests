@@ -1,13 +1,11 @@
 // These tests run the real server beside an empty database, on a simulated network and clock.
-import json { Json }
+import json
 import sim
 import sql
 import tasks
 import server/access_test { Customer }
 import server/db { Schema }
-import server/scenarios {
-  Reply, TestClient, anonymous, as_user, becomes_true, day, kill, start, wait,
-}
+import server/scenarios { Reply, anonymous, kill, start, wait }
 import server/test_db
 import server/two_worlds
 import ./scenes/helpers/client { Quilter, valid_body }
@@ -23,141 +21,6 @@ import ./scenes/helpers/setup {
 }
 
 with main
-
-// ## Accounts and swaps
-
-test "only staff hand out tokens, and a new token ends the last one" {
-  with_server(() => {
-    ann = add_quilter("ann")
-    expect anonymous().post("/swaps", `{"name":"Stars","cap":1}`).status() == 401
-    expect ann.issue_token(ann.id).status() == 403
-    expect ann.add_swap(1).status() == 201
-    expect admin().issue_token(ann.id).status() == 201
-    expect ann.add_swap(1).status() == 401
-  })
-}
-
-test "a new swap is open, and has a name and a cap of at least 1" {
-  with_server(() => {
-    ann = add_quilter("ann")
-    expect ann.add_swap(2).body
-      == `{"id":1,"host_id":2,"name":"Stars","cap":2,"check_in":false,"closed_at":null}`
-    for cap in [0, -1] { expect ann.add_swap(cap).status() == 400 }
-    for name in ["", "x".repeat(201), "a\0b"] { expect ann.add_swap(1, name).status() == 400 }
-  })
-}
-
-test "anyone who's signed in sees a swap, but only its host changes the cap" {
-  with_server(() => {
-    (ann, bo) = (add_quilter("ann"), add_quilter("bo"))
-    (swap, other) = (ann.add_swap(2).int_at("id"), ann.add_swap(5).int_at("id"))
-    expect bo.set_cap(swap, 9).status() == 403 and ann.set_cap(swap, 0).status() == 400
-    expect bo.client.get("/swaps/{swap}").int_at("cap") == 2
-    expect ann.set_cap(swap, 3).int_at("cap") == 3
-    expect bo.client.get("/swaps").int_at("items.0.cap") == 3
-    expect bo.client.get("/swaps/{other}").int_at("cap") == 5
-    expect ann.set_cap(99, 3).status() == 404 and bo.client.get("/swaps/99").status() == 404
-    expect anonymous().get("/swaps").status() == 401
-  })
-}
-
-// ## Members
-
-test "joining twice is joining once, and only the host and members see who's in" {
-  with_server(() => {
-    (host, ann, bo) = (add_quilter("host"), add_quilter("ann"), add_quilter("bo"))
-    (swap, other) = (host.add_swap(1).int_at("id"), host.add_swap(1).int_at("id"))
-    expect ann.join(swap).status() == 204 and ann.join(swap).status() == 204
-    expect bo.join(other).status() == 204 and bo.join(99).status() == 404
-    for viewer in [host, ann] {
-      members = viewer.members(swap)
-      expect members.int_at("items.size") == 1 and members.text_at("items.0.name") == "ann"
-    }
-
-    expect bo.members(swap).status() == 403
-  })
-}
-
-test "a member may leave, and only the host removes someone else" {
-  with_server(() => {
-    (host, ann, bo) = (add_quilter("host"), add_quilter("ann"), add_quilter("bo"))
-    (swap, other) = (host.add_swap(1).int_at("id"), bo.add_swap(1).int_at("id"))
-    _ = (ann.join(swap), bo.join(swap), ann.join(other))
-    expect bo.remove(swap, ann).status() == 403
-    expect bo.remove(swap, bo).status() == 204 and host.remove(swap, ann).status() == 204
-    expect host.remove(swap, ann).status() == 404
-    expect host.members(swap).int_at("items.size") == 0
-    expect bo.members(other).int_at("items.size") == 1
-  })
-}
-
-// ## Blocks
-
-test "a member registers a whole batch or none of it" {
-  with_server(() => {
-    (host, ann) = (add_quilter("host"), add_quilter("ann"))
-    swap = host.add_swap(1).int_at("id")
-    expect ann.register(swap, ["Star"]).text_at("code") == "not_member"
-    _ = ann.join(swap)
-    expect ann.register(swap, []).status() == 400
-    for bad in ["", "x".repeat(201), "a\0b"] {
-      expect ann.register(swap, ["Star", bad]).status() == 400
-    }
-
-    added = ann.register(swap, ["Ohio \"Star\", \{blue}", "NULL"])
-    expect added.status() == 201 and added.json_at("blocks") == ann.blocks(swap).json_at("items")
-    expect added.text_at("blocks.0.description") == "Ohio \"Star\", \{blue}"
-    expect added.text_at("blocks.1.description") == "NULL"
-    expect ann.members(swap).int_at("items.0.blocks_sent") == 2
-  })
-}
-
-test "only its maker and the host see or withdraw a block" {
-  with_server(() => {
-    host = add_quilter("host")
-    swap = host.add_swap(1).int_at("id")
-    (ann, bo) = (add_member(swap, "ann", 2), add_member(swap, "bo", 1))
-    expect [host, ann, bo].map(viewer => viewer.blocks(swap).int_at("items.size")) == [3, 2, 1]
-
-    (first, second) = (ann.blocks(swap).int_at("items.0.id"), ann.blocks(swap).int_at("items.1.id"))
-    expect bo.withdraw(swap, first).status() == 404
-    expect bo.withdraw(bo.add_swap(1).int_at("id"), first).status() == 404
-    expect ann.withdraw(swap, first).status() == 204 and host.withdraw(swap, second).status() == 204
-    expect host.blocks(swap).int_at("items.size") == 1
-
-    expect bo.remove(swap, bo).status() == 204 and bo.blocks(swap).status() == 403
-    expect host.blocks(swap).int_at("items.size") == 0
-  })
-}
-
-test "two batches at once can't take a member past their quota" {
-  set_time_limit(120s)
-  with_server(() => {
-    host = add_quilter("host")
-    swap = host.add_swap(1).int_at("id")
-    ann = add_member(swap, "ann", 998)
-    statuses = tasks.map_index(2, _ => ann.register(swap, batch("ann", 2)).status())
-    expect statuses.sorted() == [201, 409]
-    expect ann.register(swap, ["Star"]).contains("at most 1,000 blocks")
-
-    // The quota counts every block.
-    for status in ["expected", "set_aside"] {
-      expect host.check_in(swap, ann.block_ids(swap)[..2], status).status() == 200
-      expect ann.register(swap, ["Star"]).contains("at most 1,000 blocks")
-    }
-  })
-}
-
-test "a retry doesn't register a batch twice, even if a reply is lost" {
-  with_server(() => {
-    swap = add_quilter("host").add_swap(1).int_at("id")
-    ann = add_member(swap, "ann", 0)
-    retrier = ann.with_idempotency_key("k")
-    _ = simulate(only: [:lost_reply], () => retrier.register(swap, batch("ann", 2)))
-    expect retrier.register(swap, batch("ann", 2)).status() == 201
-    expect ann.blocks(swap).int_at("items.size") == 2
-  })
-}
 
 // ## Closing
 

@@ -1,0 +1,72 @@
+// Registering, listing and withdrawing blocks.
+import tasks
+import /src/main { with_server }
+import ./helpers/setup { add_member, add_quilter, batch }
+
+with main
+
+test "a member registers a whole batch or none of it" {
+  with_server(() => {
+    (host, ann) = (add_quilter("host"), add_quilter("ann"))
+    swap = host.add_swap(1).int_at("id")
+    expect ann.register(swap, ["Star"]).text_at("code") == "not_member"
+    _ = ann.join(swap)
+    expect ann.register(swap, []).status() == 400
+    for bad in ["", "x".repeat(201), "a\0b"] {
+      expect ann.register(swap, ["Star", bad]).status() == 400
+    }
+
+    added = ann.register(swap, ["Ohio \"Star\", \{blue}", "NULL"])
+    expect added.status() == 201 and added.json_at("blocks") == ann.blocks(swap).json_at("items")
+    expect added.text_at("blocks.0.description") == "Ohio \"Star\", \{blue}"
+    expect added.text_at("blocks.1.description") == "NULL"
+    expect ann.members(swap).int_at("items.0.blocks_sent") == 2
+  })
+}
+
+test "only its maker and the host see or withdraw a block" {
+  with_server(() => {
+    host = add_quilter("host")
+    swap = host.add_swap(1).int_at("id")
+    (ann, bo) = (add_member(swap, "ann", 2), add_member(swap, "bo", 1))
+    expect [host, ann, bo].map(viewer => viewer.blocks(swap).int_at("items.size")) == [3, 2, 1]
+
+    (first, second) = (ann.blocks(swap).int_at("items.0.id"), ann.blocks(swap).int_at("items.1.id"))
+    expect bo.withdraw(swap, first).status() == 404
+    expect bo.withdraw(bo.add_swap(1).int_at("id"), first).status() == 404
+    expect ann.withdraw(swap, first).status() == 204 and host.withdraw(swap, second).status() == 204
+    expect host.blocks(swap).int_at("items.size") == 1
+
+    expect bo.remove(swap, bo).status() == 204 and bo.blocks(swap).status() == 403
+    expect host.blocks(swap).int_at("items.size") == 0
+  })
+}
+
+test "two batches at once can't take a member past their quota" {
+  set_time_limit(120s)
+  with_server(() => {
+    host = add_quilter("host")
+    swap = host.add_swap(1).int_at("id")
+    ann = add_member(swap, "ann", 998)
+    statuses = tasks.map_index(2, _ => ann.register(swap, batch("ann", 2)).status())
+    expect statuses.sorted() == [201, 409]
+    expect ann.register(swap, ["Star"]).contains("at most 1,000 blocks")
+
+    // The quota counts every block.
+    for status in ["expected", "set_aside"] {
+      expect host.check_in(swap, ann.block_ids(swap)[..2], status).status() == 200
+      expect ann.register(swap, ["Star"]).contains("at most 1,000 blocks")
+    }
+  })
+}
+
+test "a retry doesn't register a batch twice, even if a reply is lost" {
+  with_server(() => {
+    swap = add_quilter("host").add_swap(1).int_at("id")
+    ann = add_member(swap, "ann", 0)
+    retrier = ann.with_idempotency_key("k")
+    _ = simulate(only: [:lost_reply], () => retrier.register(swap, batch("ann", 2)))
+    expect retrier.register(swap, batch("ann", 2)).status() == 201
+    expect ann.blocks(swap).int_at("items.size") == 2
+  })
+}
