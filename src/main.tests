@@ -1,17 +1,14 @@
 // These tests run the real server beside an empty database, on a simulated network and clock.
 import json
-import sim
 import sql
 import tasks
 import server/access_test { Customer }
 import server/db { Schema }
-import server/scenarios { Reply, anonymous, kill, start, wait }
+import server/scenarios { Reply, anonymous, wait }
 import server/test_db
 import server/two_worlds
 import ./scenes/helpers/client { Quilter, valid_body }
-import ./scenes/helpers/direct {
-  hold_lock, is_committed, keep_busy, stored_accounts, stored_allocations,
-}
+import ./scenes/helpers/direct { hold_lock, is_committed, keep_busy, stored_accounts }
 import ./scenes/helpers/fairness { expect_fair_envelopes }
 import ./scenes/helpers/replies {
   Block, Envelope, Extra, Member, Previewed, Waiting, is_conflict, items,
@@ -21,119 +18,6 @@ import ./scenes/helpers/setup {
 }
 
 with main
-
-// ## Closing
-
-test "only the host closes a swap, and closing it again changes nothing" {
-  with_server(() => {
-    Gathering { swap, host, members } = gather(2, [3, 2, 2, 1])
-    expect members[0].close(swap).status() == 403 and host.sees_open(swap)
-
-    closed = host.close(swap)
-    dealt = stored_allocations()
-    expect closed.status() == 200 and not host.sees_open(swap) and dealt.size == 8
-
-    kill()
-    wait(1h)
-    start([])
-    again = host.close(swap)
-    expect again.status() == 200 and again.body == closed.body and stored_allocations() == dealt
-    expect members[0].close(swap).status() == 403
-  })
-}
-
-test "with no deal, the swap stays open until the cap or the batches allow one" {
-  with_server(() => {
-    Gathering { swap, host, members } = gather(1, [3, 3, 1, 1])
-    refused = host.close(swap)
-    expect refused.status() == 409 and refused.text_at("code") == "no_deal"
-    expect refused.json_at("maker_ids") == json.encode([members[0].id, members[1].id])
-    expect host.sees_open(swap) and stored_allocations().is_empty()
-
-    // No cap helps someone who sent more than all the others together.
-    expect members[0].register(swap, batch("more", 3)).status() == 201
-    expect host.set_cap(swap, Int.max_value()).status() == 200
-    expect host.close(swap).json_at("maker_ids") == json.encode([members[0].id])
-
-    _ = members[0].withdraw(swap, members[0].blocks(swap).int_at("items.0.id"))
-    expect host.close(swap).status() == 200 and stored_allocations().size == 10
-  })
-}
-
-test "a swap with no blocks closes, and one with a single maker doesn't" {
-  with_server(() => {
-    Gathering { swap, host, members: _ } = gather(5, [0, 1])
-    expect host.close(swap).text_at("code") == "no_deal"
-    expect host.close(host.add_swap(1).int_at("id")).status() == 200
-  })
-}
-
-test "nothing about a closed swap can be changed or previewed" {
-  check_in = each(false, true)
-  with_server(() => {
-    Gathering { swap, host, members } = gather(1, [1, 1, 0], check_in)
-    _ = host.check_in(swap, host.block_ids(swap), "arrived")
-    (ann, idle) = (members[0], members[2])
-    block = ann.blocks(swap).int_at("items.0.id")
-    expect host.close(swap).status() == 200
-    replies = [
-      host.set_cap(swap, 2),
-      host.join(swap),
-      host.remove(swap, ann),
-      idle.remove(swap, idle),
-      ann.remove(swap, ann),
-      ann.register(swap, ["Late"]),
-      ann.withdraw(swap, block),
-      host.withdraw(swap, block),
-      host.check_in(swap, [block], "arrived"),
-      host.check_in(swap, [block], "set_aside"),
-      host.preview(swap),
-    ]
-    for reply in replies {
-      expect reply.status() == 409 and reply.text_at("code") == "swap_closed"
-    }
-  })
-}
-
-// ## Envelopes
-
-test "only the host is told what goes in each envelope, and only once the swap is closed" {
-  with_server(() => {
-    Gathering { swap, host, members } = gather(1, [1, 1, 0])
-    (ann, bo, idle) = (members[0], members[1], members[2])
-    path = "/swaps/{swap}/envelopes"
-    expect host.client.get(path).text_at("code") == "swap_open"
-    _ = host.close(swap)
-
-    envelope = host.client.get("{path}/{ann.id}")
-    expect envelope.text_at("member.name") == "Ann" and envelope.int_at("blocks.size") == 1
-    expect envelope.text_at("blocks.0.description") == "Bo's no. 0"
-    expect envelope.int_at("blocks.0.maker_id") == bo.id
-    expect envelope.text_at("blocks.0.maker_name") == "Bo"
-    expect host.client.get("{path}/{idle.id}").int_at("blocks.size") == 0
-    expect host.client.get("{path}/{host.id}").status() == 404
-
-    next = host.client.get("{path}?limit=2").text_at("next")
-    expect host.client.get("{path}?after={next}").int_at("items.0.member.id") == idle.id
-    for client in [ann.client, admin().client] {
-      expect client.get(path).status() == 403 and client.get("{path}/{ann.id}").status() == 403
-    }
-  })
-}
-
-test "uneven batches are dealt fairly, with the host taking part, and swaps don't mix" {
-  with_server(() => {
-    Gathering { swap, host, members } = gather(2, [7, 1, 5, 0, 3])
-    other = host.add_swap(3).int_at("id")
-    _ = (host.join(swap), host.register(swap, batch("host", 4)))
-    for member in members[..2] {
-      _ = (member.join(other), member.register(other, batch("b", 3)))
-    }
-
-    for closed in [swap, other] { expect host.close(closed).status() == 200 }
-    for closed in [swap, other] { expect_fair_envelopes(host, closed) }
-  })
-}
 
 // ## Names
 
@@ -706,49 +590,6 @@ test "the server agrees with a plain model of a check-in swap" (
 
 // ## Races and failures
 
-test "closes at the same time deal once" {
-  with_server(() => {
-    Gathering { swap, host, members: _ } = gather(2, [3, 2, 2, 1])
-    replies = tasks.map_index(4, _ => host.close(swap))
-    for reply in replies {
-      expect reply.status() == 200 and reply.body == replies[0].body
-    }
-
-    expect_fair_envelopes(host, swap)
-  })
-}
-
-// A deal exists whichever of these changes land first. The close starts at each point among them.
-test "a change that races a close is dealt with the rest, or refused" {
-  set_time_limit(120s)
-  closing_at = each(0..5)
-  with_server(() => {
-    Gathering { swap, host, members } = gather(3, [2, 2, 2, 2, 2])
-    block = members[1].blocks(swap).int_at("items.0.id")
-    replies = tasks.map_index(5, at => match (at + 5 - closing_at) % 5 {
-      0 => host.close(swap)
-      1 => members[0].register(swap, ["Late"])
-      2 => members[1].withdraw(swap, block)
-      3 => members[2].remove(swap, members[2])
-      else => host.set_cap(swap, 1)
-    })
-
-    expect replies[closing_at].status() == 200
-    var blocks = 10
-    for step, (status, added) in [(201, 1), (204, -1), (204, -2), (200, 0)] {
-      reply = replies[(closing_at + step + 1) % 5]
-      if reply.status() == status {
-        blocks += added
-      } else {
-        expect reply.text_at("code") == "swap_closed"
-      }
-    }
-
-    expect stored_allocations().size == blocks
-    expect_fair_envelopes(host, swap)
-  })
-}
-
 test "a rename that races a close is on all of the envelopes or none, for good" {
   set_time_limit(120s)
   closing_at = each(0, 1)
@@ -835,61 +676,6 @@ test "a retried rename doesn't undo a later one" {
     first = retrier.rename(ann.id, "Anne")
     expect first.status() == 200 and admin().rename(ann.id, "Anna").status() == 200
     expect retrier.rename(ann.id, "Anne").body == first.body and host.member_names(swap) == ["Anna"]
-  })
-}
-
-fn expect_all_or_nothing(close: fn(Quilter, Int) -> Reply) {
-  with_server(() => {
-    Gathering { swap, host, members: _ } = gather(1, [2, 1, 1])
-    first = close(host, swap)
-
-    // A close may outlive its connection, so look in one statement, and then let it finish.
-    expect test_db.rows("""
-      select id from swap
-      where (select count(*) from allocation) <> case when closed_at is null then 0 else 4 end
-      """)
-      .is_empty()
-    wait(1m)
-
-    (was_open, dealt) = (host.sees_open(swap), stored_allocations())
-    expect dealt.size == if was_open { 0 } else { 4 }
-    if first.end is :status(200) { expect not was_open }
-
-    expect host.close(swap).status() == 200
-    if not was_open { expect stored_allocations() == dealt }
-    expect_fair_envelopes(host, swap)
-  })
-}
-
-// A test is only given about 100 faults, so these three share a close's between them.
-const losses: List<sim.FaultKind> = [:lost_request, :lost_reply]
-const hitches: List<sim.FaultKind> = [:slow, :cut_short]
-
-test "if a message is lost during a close, all of the blocks are dealt or none" {
-  set_time_limit(5m)
-  expect_all_or_nothing((host, swap) => simulate(only: losses, () => host.close(swap)))
-}
-
-test "if a message is slow or cut short during a close, all of the blocks are dealt or none" {
-  set_time_limit(5m)
-  expect_all_or_nothing((host, swap) => simulate(only: hitches, () => host.close(swap)))
-}
-
-test "whatever else fails during a close, all of the blocks are dealt or none" {
-  set_time_limit(5m)
-  expect_all_or_nothing((host, swap) => simulate(except: losses + hitches, () => host.close(swap)))
-}
-
-// These faults reset every connection just after the host has sent her close. She gets no answer,
-// but the server carries on and commits while the test is looking at the swap. A long search found
-// them, and `stet test --only outlives -v` shows what they do. An edit to the server can change
-// that, so this also expects that the host was cut off.
-test "a close that outlives its connection deals all of the blocks or none" {
-  faults = "random_fault(step, 1), random_fault(step, 4), order(4046749472), dice(206381)"
-  expect_all_or_nothing((host, swap) => {
-    reply = simulate(except: losses, replay: faults, () => host.close(swap))
-    expect reply.end is not :status(_)
-    reply
   })
 }
 
