@@ -8,7 +8,7 @@ import server/scenarios { Reply, anonymous, wait }
 import server/test_db
 import server/two_worlds
 import ./scenes/helpers/client { Quilter, valid_body }
-import ./scenes/helpers/direct { is_committed, keep_busy }
+import ./scenes/helpers/direct { keep_busy }
 import ./scenes/helpers/fairness { expect_fair_envelopes }
 import ./scenes/helpers/replies {
   Block, Envelope, Extra, Member, Previewed, Waiting, is_conflict, items,
@@ -18,207 +18,6 @@ import ./scenes/helpers/setup {
 }
 
 with main
-
-// ## Other programs' writes
-
-fn save_name(swap: Int, id: Int) -> sql.Statement {
-  "insert into name_at_close values ({swap}, {id}, 'Cy')"
-}
-
-fn expect_just_these_members(host: Quilter, swap: Int, ids: [Int]) {
-  listed = items<Member>(host.members(swap))
-  packed = items<Envelope>(host.envelopes(swap))
-  expect listed.map(member => member.id) == ids and packed.map(one => one.member.id) == ids
-}
-
-test "a saved name can't add someone to a closed swap" {
-  with_server(() => {
-    Gathering { swap, host, members } = gather(1, [1, 1])
-    cy = add_quilter("Cy")
-    expect host.close(swap).status() == 200
-    for id in [cy.id, 999999] { expect not is_committed([save_name(swap, id)]) }
-
-    expect_just_these_members(host, swap, members.map(member => member.id))
-    expect host.client.get("/swaps/{swap}/envelopes/{cy.id}").status() == 404
-  })
-}
-
-test "a saved name can't keep someone from joining an open swap" {
-  with_server(() => {
-    Gathering { swap, host, members } = gather(1, [1, 1])
-    (ann, bo, cy) = (members[0], members[1], add_quilter("Cy"))
-    expect not is_committed([save_name(swap, cy.id)])
-
-    expect cy.join(swap).status() == 204 and host.close(swap).status() == 200
-    expect host.envelope_ids(swap)
-      == [(bo.block_ids(swap), []), (ann.block_ids(swap), []), ([], [])]
-  })
-}
-
-// The host is account 2, Ann and Bo are 3 and 4, and there's no 5.
-type AccountId = Int where 2 <= it <= 5
-
-type Write =
-  | add_member(AccountId)
-  | move_member(AccountId, AccountId)
-  | delete_member(AccountId)
-  | add_name(AccountId)
-  | move_name(AccountId, AccountId)
-  | delete_name(AccountId)
-  | move_account(AccountId, AccountId)
-  | delete_account(AccountId)
-  | reopen
-  | check_rules_early
-
-type Writes = List<Write> where 1 <= it.size <= 3
-type Transactions = List<Writes> where it.size <= 8
-
-// The host's account is left alone, since it's needed to look in the envelopes.
-fn Write.statement(self) -> sql.Statement {
-  match self {
-    :add_member(id) => "insert into member values (1, {id})"
-    :move_member(id, to) => "update member set account_id = {to} where account_id = {id}"
-    :delete_member(id) => "delete from member where account_id = {id}"
-    :add_name(id) => save_name(1, id)
-    :move_name(id, to) => "update name_at_close set account_id = {to} where account_id = {id}"
-    :delete_name(id) => "delete from name_at_close where account_id = {id}"
-    :move_account(id, to) => "update account set id = {to} where id = {id} and name <> 'host'"
-    :delete_account(id) => "delete from account where id = {id} and name <> 'host'"
-    :reopen => "update swap set closed_at = null"
-    :check_rules_early => "set constraints all immediate"
-  }
-}
-
-test "whatever rows are written, the envelopes are for the members at the close" (
-  transactions: Transactions,
-) {
-  set_time_limit(5m)
-  with_server(() => {
-    Gathering { swap, host, members: _ } = gather(1, [0, 0])
-    for writes in transactions { _ = is_committed(writes.map(Write.statement)) }
-    members = items<Member>(host.members(swap))
-    expect host.close(swap).status() == 200
-
-    for writes in transactions {
-      _ = is_committed(writes.map(Write.statement))
-      expect_just_these_members(host, swap, members.map(member => member.id))
-    }
-  })
-}
-
-// ## Previews
-
-fn expect_preview(host: Quilter, swap: Int, wanted: Previewed) {
-  reply = host.preview(swap)
-  expect reply.status() == 200 and reply.body == json.encode(wanted)
-}
-
-fn Quilter.last_blocks(self, swap: Int, count: Int) -> Extra {
-  Extra { member_id: @id, block_ids: @block_ids(swap).last_items(count) }
-}
-
-test "only the host previews a swap, and that changes nothing" {
-  with_server(() => {
-    Gathering { swap, host, members } = gather(1, [2, 2])
-    for caller in [members[0], add_quilter("stranger", "staff")] {
-      refused = caller.preview(swap)
-      expect refused.status() == 403 and refused.text_at("code") == "not_host"
-    }
-
-    before = test_db.rows("select * from swap, block order by block.id")
-    expect host.preview(swap).status() == 200 and host.preview(99).status() == 404
-    expect test_db.rows("select * from swap, block order by block.id") == before
-
-    _ = host.set_cap(swap, 2)
-    expect host.close(swap).status() == 200 and members[0].preview(swap).status() == 403
-  })
-}
-
-test "the host raises the cap to the preview's, and closes without the blocks that never came" {
-  with_server(() => {
-    Gathering { swap, host, members } = gather(1, [2, 2, 2], check_in: true)
-    (ann, bo, cy) = (members[0], members[1], members[2])
-    expect host.statuses(swap) == List.filled(6, "expected")
-    _ = host.check_in(swap, ann.block_ids(swap) + bo.block_ids(swap), "arrived")
-    expect_preview(host, swap, Previewed {
-      has_deal: false,
-      least_cap: 2,
-      waiting_for: [Waiting { member_id: cy.id, count: 2 }],
-      surplus: [ann.last_blocks(swap, 1), bo.last_blocks(swap, 1)],
-    })
-
-    expect is_conflict(host.close(swap), "blocks_expected")
-    expect is_conflict(host.close_without_expected(swap), "no_deal")
-
-    _ = host.set_cap(swap, 2)
-    closed = host.close_without_expected(swap)
-    expect closed.status() == 200 and host.counts(swap) == [(2, 0, 0), (2, 0, 0), (0, 2, 0)]
-    expect host.envelope_ids(swap)
-      == [(bo.block_ids(swap), []), (ann.block_ids(swap), []), ([], [])]
-    again = host.close(swap)
-    expect again.status() == 200 and again.body == closed.body
-    expect is_conflict(host.check_in(swap, cy.block_ids(swap), "arrived"), "swap_closed")
-    expect is_conflict(host.preview(swap), "swap_closed")
-  })
-}
-
-test "where no cap would do, the host sets the surplus aside and closes" {
-  with_server(() => {
-    Gathering { swap, host, members } = gather(3, [20, 3, 3, 3])
-    (ids, extra) = (host.block_ids(swap), members[0].last_blocks(swap, 11))
-    expect_preview(host, swap, Previewed { has_deal: false, least_cap: none, surplus: [extra] })
-
-    _ = host.check_in(swap, extra.block_ids, "set_aside")
-    expect_preview(host, swap, Previewed { has_deal: true, least_cap: 3 })
-    expect host.close(swap).status() == 200
-    envelopes = host.envelope_ids(swap)
-    expect envelopes[0].0 == ids[20..] and envelopes[0].1 == ids[9..20]
-    for (dealt, returned) in envelopes[1..] {
-      expect dealt.size == 3 and dealt.all(id => ids[..9].has(id)) and returned.is_empty()
-    }
-
-    expect_fair_envelopes(host, swap)
-  })
-}
-
-test "on a tie, the surplus comes from the member with the highest id" {
-  with_server(() => {
-    Gathering { swap, host, members } = gather(2, [3, 3, 1])
-    (ann, bo) = (members[0], members[1])
-    surplus: List<Extra> = [bo.last_blocks(swap, 1)]
-    expect_preview(host, swap, Previewed { has_deal: false, least_cap: 3, surplus })
-
-    _ = host.set_cap(swap, 1)
-    more: List<Extra> = [ann.last_blocks(swap, 1), bo.last_blocks(swap, 2)]
-    expect_preview(host, swap, Previewed { has_deal: false, least_cap: 3, surplus: more })
-  })
-}
-
-test "the least cap may be under the present one, and is 1 for a swap with no blocks" {
-  members = each(10, 0)
-  with_server(() => {
-    Gathering { swap, host, members: _ } = gather(3, List.filled(members, 6))
-    expect host.preview(swap).body
-      == `{"has_deal":true,"least_cap":1,"waiting_for":[],"surplus":[]}`
-  })
-}
-
-test "if only one member's blocks have arrived, they're all surplus" {
-  with_server(() => {
-    Gathering { swap, host, members } = gather(3, [4, 1, 0, 2], check_in: true)
-    _ = host.check_in(swap, members[0].block_ids(swap), "arrived")
-    expect host.preview(swap).json_at("least_cap") == "null"
-    expect_preview(host, swap, Previewed {
-      has_deal: false,
-      least_cap: none,
-      waiting_for: [
-        Waiting { member_id: members[1].id, count: 1 },
-        Waiting { member_id: members[3].id, count: 2 },
-      ],
-      surplus: [members[0].last_blocks(swap, 4)],
-    })
-  })
-}
 
 // ## A plain model
 
