@@ -1,0 +1,67 @@
+// Nothing is saved under a token that was replaced while its request was on the way.
+import tasks
+import server/scenarios { Reply, wait }
+import /src/main { with_server }
+import ./helpers/client { Quilter, valid_body }
+import ./helpers/direct { keep_busy }
+import ./helpers/setup { Gathering, add_quilter, admin, gather, with_new_token }
+
+with main
+
+// The server signs a request in when its headers arrive, and only again if its body takes over 3 s.
+fn Quilter.call_as_token_ends(self, method: Str, path: Str, body: Str) -> Reply {
+  replies = tasks.map([true, false], is_slow => {
+    if is_slow { return @client.with_slow_body(2s).call(method, path, body) }
+    wait(1s)
+    admin().issue_token(@id)
+  })
+
+  expect replies[1].status() == 201
+  replies[0]
+}
+
+test "a stolen staff token can't get itself a new one once it's been replaced" {
+  with_server(() => {
+    thief = add_quilter("stolen", "staff")
+    expect thief.call_as_token_ends("POST", "/accounts/{thief.id}/token", `{        }`).status()
+      == 401
+  })
+}
+
+test "no route makes a change whose token was replaced on the way" {
+  set_time_limit(120s)
+  with_server(() => {
+    id = add_quilter("stolen", "staff").id
+    _ = gather(1, [1, 1])
+    routes = scenarios.served_routes().filter(((method, _)) => method != "GET")
+    expect not routes.is_empty()
+
+    var served = List<Text>()
+    for (method, pattern) in routes {
+      thief = with_new_token("stolen", id)
+      path = scenarios.fill_in_path(pattern, ["1"])[0]
+      reply = thief.call_as_token_ends(method, path, valid_body(pattern))
+      if reply.status() != 401 { served.push("{method} {pattern}") }
+    }
+
+    expect served == []
+  })
+}
+
+test "a change that's waiting for its swap isn't saved after its token is replaced" {
+  with_server(() => {
+    Gathering { swap, host, members } = gather(1, [0])
+    counts = tasks.map_index(3, step => {
+      wait(1s * step)
+      match step {
+        0 => keep_busy(swap, 5s)
+        1 => _ = members[0].register(swap, ["Late"])
+        else => _ = with_new_token("Ann", members[0].id)
+      }
+
+      host.blocks(swap).int_at("items.size")
+    })
+
+    expect host.blocks(swap).int_at("items.size") == counts[2]
+  })
+}
