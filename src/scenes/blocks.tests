@@ -1,7 +1,8 @@
 // Registering, listing and withdrawing blocks.
 import tasks
 import /src/main { with_server }
-import ./helpers/setup { add_member, add_quilter, batch }
+import ./helpers/replies { Block, has_next, items }
+import ./helpers/setup { Gathering, add_member, add_quilter, batch, gather }
 
 with main
 
@@ -39,6 +40,27 @@ test "only its maker and the host see or withdraw a block" {
 
     expect bo.remove(swap, bo).status() == 204 and bo.blocks(swap).status() == 403
     expect host.blocks(swap).int_at("items.size") == 0
+  })
+}
+
+test "the host pages through the blocks by maker, and then in the order that they came" {
+  with_server(() => {
+    Gathering { swap, host, members } = gather(1, [0, 0])
+    (ann, bo) = (members[0], members[1])
+    for number in 1..=2 {
+      _ = (bo.register(swap, ["B{number}"]), ann.register(swap, ["A{number}"]))
+    }
+
+    path = "/swaps/{swap}/blocks"
+    first = host.client.get("{path}?limit=3")
+    expect items<Block>(first).map(block => copy block.description) == ["A1", "A2", "B1"]
+    second = host.client.get("{path}?limit=3&after={first.text_at("next")}")
+    expect items<Block>(second).map(block => copy block.description) == ["B2"]
+    expect has_next(first) and not has_next(second)
+
+    for query in ["after=zz", "limit=0", "limit=1001"] {
+      expect host.client.get("{path}?{query}").status() == 400
+    }
   })
 }
 

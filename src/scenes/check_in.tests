@@ -116,6 +116,23 @@ test "the host removes any block or member, and so does its maker in a swap with
   })
 }
 
+test "the host's own blocks aren't held, and a member who's removed can join again with none" {
+  with_server(() => {
+    Gathering { swap, host, members: _ } = gather(1, [], check_in: true)
+    _ = host.join(swap)
+    own = host.register(swap, ["Star", "Basket"]).int_at("blocks.0.id")
+    ann = add_member(swap, "Ann", 1)
+    expect host.check_in(swap, host.block_ids(swap), "arrived").int_at("blocks.size") == 3
+    expect is_conflict(ann.remove(swap, ann), "blocks_held")
+
+    expect host.withdraw(swap, own).status() == 204
+    expect host.remove(swap, host).status() == 204 and host.remove(swap, ann).status() == 204
+    expect ann.join(swap).status() == 204
+    expect host.member_names(swap) == ["Ann"] and host.counts(swap) == [(0, 0, 0)]
+    expect host.block_ids(swap).is_empty()
+  })
+}
+
 test "a block is never both checked in and taken away by its maker" {
   (is_leaving, marking_at) = (each(false, true), each(0, 1))
   with_server(() => {

@@ -28,6 +28,21 @@ test "a stolen staff token can't get itself a new one once it's been replaced" {
   })
 }
 
+test "a rename whose token was replaced on the way gets 401, even if it would have got 403" {
+  with_server(() => {
+    Gathering { swap, host, members } = gather(1, [0, 0])
+    (ann, bo_id) = (members[0], members[1].id)
+    for id in [ann.id, bo_id] {
+      bo = with_new_token("Bo", bo_id)
+      refused = bo.call_as_token_ends("PUT", "/accounts/{id}/name", `{"name":"New"}`)
+      expect refused.status() == 401 and refused.text_at("code") == "token_replaced"
+    }
+
+    expect with_new_token("Bo", bo_id).rename(ann.id, "New").status() == 403
+    expect host.member_names(swap) == ["Ann", "Bo"]
+  })
+}
+
 test "no route makes a change whose token was replaced on the way" {
   set_time_limit(120s)
   with_server(() => {

@@ -1,6 +1,7 @@
 // Starting a swap, and joining and leaving it.
 import server/scenarios { anonymous }
 import /src/main { with_server }
+import ./helpers/replies { has_next, is_conflict }
 import ./helpers/setup { add_quilter }
 
 with main
@@ -26,6 +27,25 @@ test "anyone who's signed in sees a swap, but only its host changes the cap" {
     expect bo.client.get("/swaps/{other}").int_at("cap") == 5
     expect ann.set_cap(99, 3).status() == 404 and bo.client.get("/swaps/99").status() == 404
     expect anonymous().get("/swaps").status() == 401
+  })
+}
+
+test "a repeat under an idempotency key adds no swap, and each account has its own keys" {
+  with_server(() => {
+    ann = add_quilter("Ann").with_idempotency_key("k")
+    bo = add_quilter("Bo").with_idempotency_key("k")
+    (anns, again) = (ann.add_swap(1), ann.add_swap(1))
+    expect anns.status() == 201 and again.status() == 201 and again.body == anns.body
+    expect is_conflict(ann.add_swap(2), "key_reused")
+
+    bos = bo.add_swap(1)
+    expect bos.status() == 201 and bos.int_at("host_id") == bo.id
+    expect bos.int_at("id") != anns.int_at("id")
+
+    first = ann.client.get("/swaps?limit=1")
+    second = ann.client.get("/swaps?limit=1&after={first.text_at("next")}")
+    expect first.json_at("items") == "[{anns.body}]" and second.json_at("items") == "[{bos.body}]"
+    expect not has_next(second)
   })
 }
 

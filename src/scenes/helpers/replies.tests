@@ -7,10 +7,12 @@ pub fn is_conflict(reply: Reply, code: Str) -> Bool {
   reply.status() == 409 and reply.text_at("code") == code
 }
 
-data Page<T> { items: List<T> }
+data Page<T> { items: List<T>, next: Text? }
 Page<T: Json> is Json
 
 pub fn items<T: Json + Owned>(page: Reply) -> List<T> { json.decode<Page<T>>(page.body).items }
+
+pub fn has_next(page: Reply) -> Bool { json.decode<Page<json.RawJson>>(page.body).next is not none }
 
 pub data Member is Json {
   id: Int,
