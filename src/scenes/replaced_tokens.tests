@@ -3,7 +3,7 @@ import tasks
 import server/scenarios { Reply, wait }
 import /src/main { with_server }
 import ./helpers/client { Quilter, valid_body }
-import ./helpers/direct { keep_busy }
+import ./helpers/direct { hold_lock, keep_busy }
 import ./helpers/setup { Gathering, add_quilter, admin, gather, with_new_token }
 
 with main
@@ -78,5 +78,22 @@ test "a change that's waiting for its swap isn't saved after its token is replac
     })
 
     expect host.blocks(swap).int_at("items.size") == counts[2]
+  })
+}
+
+test "while a token's replacement waits for a close, it already holds off the old token's changes" {
+  with_server(() => {
+    Gathering { swap, host, members } = gather(1, [1, 1])
+    ann = members[0]
+    _ = tasks.map_index(4, step => {
+      wait(1s * step)
+      match step {
+        // This holds up the close just after it has locked its members' names.
+        0 => hold_lock("lock table name_at_close in share mode", 5s)
+        1 => expect host.close(swap).status() == 200
+        2 => expect admin().issue_token(ann.id).status() == 201
+        else => expect ann.add_swap(1).status() == 401
+      }
+    })
   })
 }
