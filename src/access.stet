@@ -99,7 +99,7 @@ pub fn accounts_to_add_to(
   Accounts.rows()
 }
 
-pub fn account_for_staff(
+pub fn account_to_give_token(
   staff: Staff<Login>,
   edit tx: Tx,
   id: Int,
@@ -478,13 +478,13 @@ pub data DealtBlock is Json, Row {
   recipient_id: Int,
 }
 
-pub data Dealt {
+pub data EnvelopeQueries {
   members: sql.Rows<Member>,
   blocks: sql.Rows<DealtBlock>,
   returned: sql.Rows<Block>,
 }
 
-pub fn dealt(reader: Reader) -> Dealt {
+pub fn envelope_queries(reader: Reader) -> EnvelopeQueries {
   claim succeeds == (reader.id == reader.swap.host_id and reader.swap.closed_at is not none)
 
   swap = reader.swap
@@ -495,7 +495,7 @@ pub fn dealt(reader: Reader) -> Dealt {
 
   // Each block and name is looked up by its whole key, and the `limit` keeps Postgres from making a
   // join of that. For a join, it may read all of the blocks or names again for each envelope.
-  Dealt {
+  EnvelopeQueries {
     members: swap.named_members(),
     blocks: """
       select dealt.id, dealt.description, dealt.status, dealt.maker_id, allocation.recipient_id,

@@ -45,7 +45,7 @@ fn rename(by: MaybeStaff<Login>, edit tx: Tx, id: Int, body: http.Later<NewName>
 
 // The account's last token stops working. `must_change` fails with 404 if no row matches.
 fn replace_token(staff: Staff<Login>, edit tx: Tx, id: Int) -> http.Response {
-  account = access.account_for_staff(staff, edit tx, id)
+  account = access.account_to_give_token(staff, edit tx, id)
   token = auth.new_token()
   tx.must_change("update {account} set token_hash = {token.hash} where id = {id}")
   http.json_with_token(201, "token", token)

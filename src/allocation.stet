@@ -6,7 +6,7 @@ import sql { Row }
 import ./dealer
 import ./forecast
 
-// All of the blocks that one member sent.
+// All of one member's arrived blocks.
 pub data Batch is Row { maker_id: Int, block_ids: List<Int> }
 
 pub data Allocation is Row { swap_id: Int, block_id: Int, maker_id: Int, recipient_id: Int }

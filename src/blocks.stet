@@ -8,7 +8,7 @@ import server/verbs { Verbs }
 import ./access { Block, Login, Reader, Status }
 
 pub fn add_routes(edit router: http.Router<Login>) {
-  // The largest batch fits, even if JSON takes 12 bytes to escape each of its characters.
+  // The largest request fits, even if JSON takes 12 bytes to escape each of its characters.
   router.with(http.Options { max_body: 2_500_000 }, group => {
     group.change("POST /swaps/:swap_id/blocks", register_blocks)
   })
@@ -21,14 +21,14 @@ pub fn add_routes(edit router: http.Router<Login>) {
 type Description = Text where 1 <= it.char_count() <= 200
 type Descriptions = List<Description> where 1 <= it.size <= 1000
 
-data Batch is Json { descriptions: Descriptions }
+data NewBlocks is Json { descriptions: Descriptions }
 data Registered is Json { blocks: List<Block> }
 
 fn register_blocks(
   caller: SignedIn<Login>,
   edit tx: Tx,
   swap_id: Int,
-  batch: Batch,
+  new: NewBlocks,
 ) -> Created<Registered> {
   writer = access.lock_swap(caller, edit tx, swap_id)
   own = access.own_blocks(writer, edit tx)
@@ -36,7 +36,7 @@ fn register_blocks(
   blocks = tx.execute_all<Block>("""
     insert into {own} (swap_id, maker_id, description, status)
     select {writer.swap.id}, {writer.id}, description, {status}
-    from unnest({batch.descriptions}::text[]) with ordinality as batch (description, place)
+    from unnest({new.descriptions}::text[]) with ordinality as given (description, place)
     order by place
     returning *
     """)
@@ -62,15 +62,15 @@ type BlockIds = List<Int> where 1 <= it.size <= 1000
 data CheckIn is Json { block_ids: BlockIds, status: Status }
 data CheckedIn is Json { blocks: List<Block> }
 
-fn check_in(caller: SignedIn<Login>, edit tx: Tx, swap_id: Int, mail: CheckIn) -> CheckedIn {
+fn check_in(caller: SignedIn<Login>, edit tx: Tx, swap_id: Int, body: CheckIn) -> CheckedIn {
   writer = access.lock_swap(caller, edit tx, swap_id)
   blocks = tx.execute_all<Block>("""
-    update {access.blocks_to_check_in(writer)} set status = {mail.status}
-    where id = any({mail.block_ids})
+    update {access.blocks_to_check_in(writer)} set status = {body.status}
+    where id = any({body.block_ids})
     returning *
     """)
 
   // Failing rolls back the blocks that were found.
-  if blocks.size != Set.of(mail.block_ids).size { fail error.not_found() }
+  if blocks.size != Set.of(body.block_ids).size { fail error.not_found() }
   CheckedIn { blocks: blocks.sorted_by(block => block.id) }
 }

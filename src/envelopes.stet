@@ -5,7 +5,7 @@ import server/db { Page, Tx }
 import server/http
 import server/owned
 import server/verbs { Verbs }
-import ./access { Block, Dealt, DealtBlock, Login, Member, Reader }
+import ./access { Block, DealtBlock, EnvelopeQueries, Login, Member, Reader }
 
 pub fn add_routes(edit router: http.Router<Login>) {
   // A page of the largest envelopes is about 25 MB.
@@ -21,24 +21,24 @@ data Envelope is Json { member: Member, blocks: List<DealtBlock>, returned: List
 
 // A page is short, since each envelope on it may have 1,000 blocks.
 fn list_envelopes(reader: Reader, edit tx: Tx, paging: owned.Wanted<20>) -> Page<Envelope> {
-  dealt = access.dealt(reader)
-  members = tx.page<Member>(dealt.members, "id", paging.page())
+  queries = access.envelope_queries(reader)
+  members = tx.page<Member>(queries.members, "id", paging.page())
   var items = List<Envelope>()
-  for member in members.items { items.push(read_envelope(edit tx, dealt, member)) }
+  for member in members.items { items.push(read_envelope(edit tx, queries, member)) }
   Page { items, next: members.next }
 }
 
 fn show_envelope(reader: Reader, edit tx: Tx, member_id: Int) -> Envelope {
-  dealt = access.dealt(reader)
-  read_envelope(edit tx, dealt, error.found(tx.find<Member>(dealt.members, member_id)))
+  queries = access.envelope_queries(reader)
+  read_envelope(edit tx, queries, error.found(tx.find<Member>(queries.members, member_id)))
 }
 
-fn read_envelope(edit tx: Tx, dealt: Dealt, take member: Member) -> Envelope {
+fn read_envelope(edit tx: Tx, queries: EnvelopeQueries, take member: Member) -> Envelope {
   blocks = tx.all<DealtBlock>(
-    "select * from {dealt.blocks} where recipient_id = {member.id} order by maker_id, id"
+    "select * from {queries.blocks} where recipient_id = {member.id} order by maker_id, id"
   )
 
   // To put these in order, Postgres may go through every swap's blocks by their ids.
-  returned = tx.all<Block>("select * from {dealt.returned} where maker_id = {member.id}")
+  returned = tx.all<Block>("select * from {queries.returned} where maker_id = {member.id}")
   Envelope { member, blocks, returned: returned.sorted_by(block => block.id) }
 }

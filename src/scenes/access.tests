@@ -8,7 +8,7 @@ import server/two_worlds
 import /src/database
 import /src/main { with_server, with_server_after }
 import ./helpers/client { Quilter }
-import ./helpers/setup { Gathering, add_member, add_quilter, admin, batch, gather }
+import ./helpers/setup { Gathering, add_member, add_quilter, admin, descriptions, gather }
 
 with main
 
@@ -26,7 +26,7 @@ fn set_up_guild(name: Str) -> Customer {
   (open, closed) = (host.add_swap(2).int_at("id"), host.add_swap(2).int_at("id"))
   members = [add_member(closed, "{name} one", 2), add_member(closed, "{name} two", 2)]
   for member in members {
-    _ = (member.join(open), member.register(open, batch("{name} {member.id}", 2)))
+    _ = (member.join(open), member.register(open, descriptions("{name} {member.id}", 2)))
   }
 
   _ = host.set_cap(open, 3)

@@ -2,11 +2,11 @@
 import tasks
 import /src/main { with_server }
 import ./helpers/replies { Block, has_next, items }
-import ./helpers/setup { Gathering, add_member, add_quilter, batch, gather }
+import ./helpers/setup { Gathering, add_member, add_quilter, descriptions, gather }
 
 with main
 
-test "a member registers a whole batch or none of it" {
+test "a member registers all of a request's blocks or none" {
   with_server(() => {
     (host, ann) = (add_quilter("host"), add_quilter("ann"))
     swap = host.add_swap(1).int_at("id")
@@ -64,13 +64,13 @@ test "the host pages through the blocks by maker, and then in the order that the
   })
 }
 
-test "two batches at once can't take a member past their quota" {
+test "two requests at once can't take a member past their quota" {
   set_time_limit(120s)
   with_server(() => {
     host = add_quilter("host")
     swap = host.add_swap(1).int_at("id")
     ann = add_member(swap, "ann", 998)
-    statuses = tasks.map_index(2, _ => ann.register(swap, batch("ann", 2)).status())
+    statuses = tasks.map_index(2, _ => ann.register(swap, descriptions("ann", 2)).status())
     expect statuses.sorted() == [201, 409]
     expect ann.register(swap, ["Star"]).contains("at most 1,000 blocks")
 
@@ -82,13 +82,13 @@ test "two batches at once can't take a member past their quota" {
   })
 }
 
-test "a retry doesn't register a batch twice, even if a reply is lost" {
+test "a retry doesn't register blocks twice, even if a reply is lost" {
   with_server(() => {
     swap = add_quilter("host").add_swap(1).int_at("id")
     ann = add_member(swap, "ann", 0)
     retrier = ann.with_idempotency_key("k")
-    _ = simulate(only: [:lost_reply], () => retrier.register(swap, batch("ann", 2)))
-    expect retrier.register(swap, batch("ann", 2)).status() == 201
+    _ = simulate(only: [:lost_reply], () => retrier.register(swap, descriptions("ann", 2)))
+    expect retrier.register(swap, descriptions("ann", 2)).status() == 201
     expect ann.blocks(swap).int_at("items.size") == 2
   })
 }

@@ -5,7 +5,7 @@ import server/scenarios { kill, start, wait }
 import /src/main { with_server }
 import ./helpers/direct { stored_allocations }
 import ./helpers/fairness { expect_fair_envelopes }
-import ./helpers/setup { Gathering, batch, gather }
+import ./helpers/setup { Gathering, descriptions, gather }
 
 with main
 
@@ -36,7 +36,7 @@ test "with no deal, the swap stays open until the cap or the batches allow one" 
     expect host.sees_open(swap) and stored_allocations().is_empty()
 
     // No cap helps someone who sent more than all the others together.
-    expect members[0].register(swap, batch("more", 3)).status() == 201
+    expect members[0].register(swap, descriptions("more", 3)).status() == 201
     expect host.set_cap(swap, Int.max_value()).status() == 200
     expect host.close(swap).json_at("maker_ids") == json.encode([members[0].id])
 

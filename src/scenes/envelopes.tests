@@ -1,7 +1,7 @@
 // What the host is told about a closed swap's envelopes.
 import /src/main { with_server }
 import ./helpers/fairness { expect_fair_envelopes }
-import ./helpers/setup { Gathering, admin, batch, gather }
+import ./helpers/setup { Gathering, admin, descriptions, gather }
 
 with main
 
@@ -33,9 +33,9 @@ test "uneven batches are dealt fairly, with the host taking part, and swaps don'
   with_server(() => {
     Gathering { swap, host, members } = gather(2, [7, 1, 5, 0, 3])
     other = host.add_swap(3).int_at("id")
-    _ = (host.join(swap), host.register(swap, batch("host", 4)))
+    _ = (host.join(swap), host.register(swap, descriptions("host", 4)))
     for member in members[..2] {
-      _ = (member.join(other), member.register(other, batch("b", 3)))
+      _ = (member.join(other), member.register(other, descriptions("b", 3)))
     }
 
     for closed in [swap, other] { expect host.close(closed).status() == 200 }

@@ -6,7 +6,7 @@ import /src/main { with_server }
 import ./helpers/client { Quilter }
 import ./helpers/fairness { expect_fair_envelopes }
 import ./helpers/replies { Block, Envelope, Extra, Member, Previewed, Waiting, is_conflict, items }
-import ./helpers/setup { add_quilter, admin, batch }
+import ./helpers/setup { add_quilter, admin, descriptions }
 
 with main
 
@@ -126,7 +126,7 @@ fn Model.act(edit self, action: Action, people: [Quilter], swap: Int) {
       }
     }
     :register(who, count) => {
-      reply = people[who].register(swap, batch("a", count))
+      reply = people[who].register(swap, descriptions("a", count))
       expect reply.status() == @status(true, if @members.has(who) { 201 } else { 403 })
       if reply.status() != 201 { return }
       status: Status = if @check_in { :expected } else { :arrived }

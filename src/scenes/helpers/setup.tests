@@ -12,14 +12,16 @@ pub fn add_quilter(name: Str, role: Str = "quilter") -> Quilter {
   with_new_token(name, admin().add_account(name, role).int_at("id"))
 }
 
-pub fn batch(name: Str, count: Int) -> List<Text> { List.filled_by(count, i => "{name}'s no. {i}") }
+pub fn descriptions(name: Str, count: Int) -> List<Text> {
+  List.filled_by(count, i => "{name}'s no. {i}")
+}
 
 // Adds a quilter who joins the swap and registers this many blocks.
 pub fn add_member(swap: Int, name: Str, count: Int) -> Quilter {
   member = add_quilter(name)
   expect member.join(swap).status() == 204
   if count > 0 {
-    expect member.register(swap, batch(name, count)).status() == 201
+    expect member.register(swap, descriptions(name, count)).status() == 201
   }
 
   member
