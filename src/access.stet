@@ -1,6 +1,8 @@
 // Who is calling, and which rows they may reach. A statement takes each table from one of these
 // functions, so a handler can't forget a check.
 
+part access/locks
+
 import codec
 import error
 import json { Json }
@@ -66,29 +68,6 @@ Accounts is tables.Shared {
 pub Accounts is row_ids.Table {
   Key = Int
   fn column() -> row_ids.Column { Accounts.whole().ids_in("id") }
-}
-
-// Every change begins here, since its token may have been replaced after it signed in. The lock
-// makes a later replacement wait for the commit.
-fn Login.lock_account(self, edit tx: Tx) {
-  hash = @token_hash else return
-  holders = Accounts.rows().where("token_hash = {hash}")
-  if tx.find_for_update<TokenOwner>(holders, @account_id) is none {
-    fail error.new(401, code: "token_replaced")
-  }
-}
-
-// A change to an account locks it and the caller's in id order, or two staff who change each
-// other's would deadlock.
-fn Login.lock_with_account(self, edit tx: Tx, id: Int) {
-  claim if succeeds { Login.lock_account(self, _) returned _ }
-
-  if id >= @account_id { @lock_account(edit tx) }
-  _ = tx.find_for_update<TokenOwner>(Accounts.rows(), id)
-  if id < @account_id { @lock_account(edit tx) }
-
-  // This stronger lock waits for `Swap.lock_names`. It comes last, since a close may wait for it.
-  _ = tx.one<Int>("select id from {Accounts.rows()} where id = {id} for update")
 }
 
 pub fn accounts_to_add_to(
@@ -188,15 +167,8 @@ pub Reader is verbs.Caller<Login> {
   }
 }
 
-// This holds the swap's lock until the commit, so nothing else changes the swap in the meantime.
+// Only `lock_swap` makes one, so nothing else changes the swap until the commit.
 pub check Writer { pub readonly id: Int, pub readonly swap: Swap }
-
-// This can't be an `admit`, which runs in a read-only transaction ahead of a large body.
-pub fn lock_swap(caller: SignedIn<Login>, edit tx: Tx, swap_id: Int) -> Writer {
-  caller.id.lock_account(edit tx)
-  swap = error.found(tx.find_for_update<Swap>(Swap.rows(), swap_id))
-  Writer { id: account_id(caller), swap }
-}
 
 pub fn Swap.is_closed(self) -> Bool { @closed_at is not none }
 
@@ -264,15 +236,6 @@ fn Swap.names(self) -> sql.Rows<Named> {
     select account.id, account.name
     from {@members()} join {Accounts.rows()} on account.id = member.account_id
     """
-}
-
-// Makes a member's rename wait for the commit, or it could show in the swap and then be lost. Any
-// stronger lock would deadlock with a member who holds her account's and is waiting for the swap's.
-fn Swap.lock_names(self, edit tx: Tx) {
-  _ = tx.all<Int>("""
-    select id from {Accounts.rows()}
-    where id = any(array(select member.account_id from {@members()})) for key share
-    """)
 }
 
 fn Swap.named_members(self) -> sql.Rows<Member> {

@@ -65,8 +65,8 @@ fn main() {
   // Check the settings first, since a migration can't be undone.
   http_config.validate(host)
 
-  // Changes to one swap take turns by the lock that `access.Writer` holds. So a busy swap's
-  // requests wait for each other, where serializable ones would keep starting again.
+  // Changes take turns by the locks in access/locks.stet. So a busy swap's requests wait for each
+  // other, where serializable ones would keep starting again.
   var opened = db.open_from_settings(db.all_read_committed())
   opened.migrate<database.Migrations>()
 
