@@ -1,7 +1,7 @@
 // Who is calling, and which rows they may reach. A statement takes each table from one of these
 // functions, so a handler can't forget a check.
 
-part access/locks
+part access/locks, access/records, access/tables
 
 import codec
 import error
@@ -18,11 +18,6 @@ import server/verbs
 import ./allocation { Allocation, Batch }
 
 // ## Accounts
-
-// In order of rank, since the library knows a role by its number.
-pub type Role = quilter | staff
-pub Role is Json
-pub Role is Row
 
 // The first migration adds this account, which is staff.
 const admin_id = 1
@@ -56,18 +51,6 @@ pub fn sign_in(request: http.SignInRequest, admin_token: keys.Key) -> auth.SignI
 fn find_login(take hash: [u8; 32]) -> auth.LookupResult<Login> {
   owner = Accounts.whole().find_by_token<TokenOwner>("token_hash", hash) else return :unknown
   :found(Login { account_id: owner.id, token_hash: hash }, Int(owner.role))
-}
-
-pub type Accounts {}
-
-Accounts is tables.Shared {
-  name = "account"
-  fixed = ["id", "role"]
-}
-
-pub Accounts is row_ids.Table {
-  Key = Int
-  fn column() -> row_ids.Column { Accounts.whole().ids_in("id") }
 }
 
 pub fn accounts_to_add_to(
@@ -109,31 +92,6 @@ pub fn account_id(caller: SignedIn<Login>) -> Int { caller.id.account_id }
 
 // ## Swaps
 
-// The most blocks that anyone may get from a single maker.
-pub type Cap = Int where it >= 1
-
-// A swap is open until it has a `closed_at`.
-pub data Swap is Row {
-  id: Id<Swap>,
-  host_id: Int,
-  name: Text,
-  cap: Cap,
-  check_in: Bool,
-  closed_at: Moment?,
-}
-
-pub Swap is Json { writes_null = true }
-
-Swap is tables.Shared {
-  name = "swap"
-  fixed = ["host_id", "check_in"]
-}
-
-pub Swap is row_ids.Table {
-  Key = Int
-  fn column() -> row_ids.Column { Swap.whole().ids_in("id") }
-}
-
 pub fn hosted_swaps(caller: SignedIn<Login>, edit tx: Tx) -> sql.Writable<Swap, sql.Everyone> {
   caller.id.lock_account(edit tx)
   Swap.rows().restrict_to("host_id = {account_id(caller)}")
@@ -170,8 +128,6 @@ pub Reader is verbs.Caller<Login> {
 // Only `lock_swap` makes one, so nothing else changes the swap until the commit.
 pub check Writer { pub readonly id: Int, pub readonly swap: Swap }
 
-pub fn Swap.is_closed(self) -> Bool { @closed_at is not none }
-
 fn Swap.check_open(self) {
   if @is_closed() {
     fail error.conflict("The swap is closed.", code: "swap_closed")
@@ -194,34 +150,8 @@ pub fn editable_swap(writer: Writer) -> sql.Writable<Swap, sql.Everyone> {
 
 // ## Members
 
-pub type Members {}
-
-Members is tables.Shared {
-  name = "member"
-  fixed = ["swap_id", "account_id"]
-}
-
-pub data Member is Json, Row {
-  id: Int,
-  name: Text,
-  blocks_sent: Int,
-  blocks_expected: Int,
-  blocks_set_aside: Int,
-}
-
-fn Swap.members(self) -> sql.Writable<Members, sql.Everyone> {
-  Members.rows().restrict_to("swap_id = {@id}")
-}
-
 fn Swap.has_member(self, edit tx: Tx, id: Int) -> Bool {
   tx.one<Int>("select account_id from {@members()} where account_id = {id}") is not none
-}
-
-type NamesAtClose {}
-NamesAtClose is tables.Shared { name = "name_at_close" }
-
-fn Swap.names_at_close(self) -> sql.Writable<NamesAtClose, sql.Everyone> {
-  NamesAtClose.rows().restrict_to("swap_id = {@id}")
 }
 
 data Named is Row { id: Int, name: Text }
@@ -285,31 +215,6 @@ pub fn member_removal(writer: Writer, edit tx: Tx, member_id: Int) -> sql.Statem
 
 // ## Blocks
 
-// The host has a block that's set aside, but it goes back to its maker.
-pub type Status = expected | arrived | set_aside
-pub Status is Json
-pub Status is Row
-
-pub data Block is Json, Row { id: Id<Block>, maker_id: Int, description: Text, status: Status }
-
-Block is tables.Shared {
-  name = "block"
-  fixed = ["swap_id", "maker_id"]
-}
-
-pub Block is row_ids.Table {
-  Key = Int
-  fn column() -> row_ids.Column { Block.whole().ids_in("id") }
-}
-
-fn Swap.blocks(self) -> sql.Writable<Block, sql.Everyone> {
-  Block.rows().restrict_to("swap_id = {@id}")
-}
-
-fn Swap.blocks_that_are(self, status: Status) -> sql.Rows<Block> {
-  @blocks().where("status = {status}").read_only()
-}
-
 // The host reaches all of a swap's blocks, and anyone else only their own.
 fn Swap.blocks_for(self, caller_id: Int) -> sql.Writable<Block, sql.Everyone> {
   if caller_id == @host_id { @blocks() } else { @blocks().where("maker_id = {caller_id}") }
@@ -368,9 +273,6 @@ fn Swap.batches(self, edit tx: Tx) -> List<Batch> {
     """)
 }
 
-// How many of a member's blocks are still expected.
-pub data Awaited is Json, Row { member_id: Int, count: Int }
-
 fn Swap.awaited(self, edit tx: Tx) -> List<Awaited> {
   tx.all<Awaited>("""
     select maker_id as member_id, count(*) as count from {@blocks_that_are(:expected)}
@@ -392,13 +294,6 @@ pub fn mail(reader: Reader, edit tx: Tx) -> Mail {
 }
 
 // ## Allocations
-
-type Allocations {}
-Allocations is tables.Shared { name = "allocation" }
-
-fn Swap.allocations(self) -> sql.Writable<Allocations, sql.Everyone> {
-  Allocations.rows().restrict_to("swap_id = {@id}")
-}
 
 // The host of an open swap, who holds its lock.
 pub check Closer { pub readonly swap: Swap }
@@ -429,16 +324,6 @@ pub fn Closer.close(self, edit tx: Tx, allocations: [Allocation]) -> Swap {
       "update {Swap.rows()} set closed_at = now() where id = {@swap.id} returning *"
     )
   )
-}
-
-// A block in someone's envelope.
-pub data DealtBlock is Json, Row {
-  id: Int,
-  description: Text,
-  status: Status,
-  maker_id: Int,
-  maker_name: Text,
-  recipient_id: Int,
 }
 
 pub data EnvelopeQueries {
