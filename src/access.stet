@@ -1,7 +1,13 @@
 // Who is calling, and which rows they may reach. A statement takes each table from one of these
 // functions, so a handler can't forget a check.
+//
+// package.stet lets no other module reach the tables, so the jobs that need them are its parts:
+// - access/tables.stet declares them, and access/records.stet has what's read from them.
+// - access/locks.stet has the locks that a change takes, and their order.
+// - access/queries.stet finds a swap's members, blocks and envelopes.
+// - access/close.stet saves a close.
 
-part access/locks, access/records, access/tables
+part access/close, access/locks, access/queries, access/records, access/tables
 
 import codec
 import error
@@ -16,6 +22,7 @@ import server/row_ids { Id }
 import server/tables
 import server/verbs
 import ./allocation { Allocation, Batch }
+import ./planner
 
 // ## Accounts
 
@@ -103,15 +110,6 @@ pub fn all_swaps(_: SignedIn<Login>) -> sql.Rows<Swap> { Swap.rows().read_only()
 // A route under /swaps/:swap_id takes a Reader, or locks the swap to get a Writer. Anyone who's
 // signed in can be either, so roles are tested by the functions that hand out rows.
 
-// On old statistics, Postgres may take a table to be small, and scan all of it for each block. This
-// rules that out until the transaction ends. It would compile a scan that it can't avoid, since
-// that now looks costly, so `jit` is off too.
-fn use_indexes(edit tx: Tx) {
-  _ = tx.all<Text>(
-    "select set_config(setting, 'off', true) from unnest(array['enable_seqscan', 'jit']) setting"
-  )
-}
-
 data InSwap { swap_id: Int }
 
 pub check Reader { pub readonly id: Int, pub readonly swap: Swap }
@@ -120,7 +118,7 @@ pub Reader is verbs.Caller<Login> {
   checks = ["swap exists"]
   may_write = false
   fn admit(take by: SignedIn<Login>, given: InSwap, edit tx: Tx) -> Reader {
-    use_indexes(edit tx)
+    planner.use_indexes(edit tx)
     Reader { id: account_id(by), swap: error.found(tx.find<Swap>(Swap.rows(), given.swap_id)) }
   }
 }
@@ -149,37 +147,6 @@ pub fn editable_swap(writer: Writer) -> sql.Writable<Swap, sql.Everyone> {
 }
 
 // ## Members
-
-fn Swap.has_member(self, edit tx: Tx, id: Int) -> Bool {
-  tx.one<Int>("select account_id from {@members()} where account_id = {id}") is not none
-}
-
-data Named is Row { id: Int, name: Text }
-
-// What each member goes by. A closed swap never changes, so it keeps the names that it closed with.
-fn Swap.names(self) -> sql.Rows<Named> {
-  if @is_closed() {
-    return "select account_id as id, name from {@names_at_close()}"
-  }
-
-  """
-    select account.id, account.name
-    from {@members()} join {Accounts.rows()} on account.id = member.account_id
-    """
-}
-
-fn Swap.named_members(self) -> sql.Rows<Member> {
-  """
-    select named.id, named.name,
-      (select count(*) from {@blocks_that_are(:arrived)} where block.maker_id = named.id)
-        as blocks_sent,
-      (select count(*) from {@blocks_that_are(:expected)} where block.maker_id = named.id)
-        as blocks_expected,
-      (select count(*) from {@blocks_that_are(:set_aside)} where block.maker_id = named.id)
-        as blocks_set_aside
-    from {@names()} named
-    """
-}
 
 fn not_a_member() -> error.Error { error.forbidden("Join the swap first.", code: "not_member") }
 
@@ -242,10 +209,6 @@ pub fn blocks_to_check_in(writer: Writer) -> sql.Writable<Block, sql.Everyone> {
   writer.swap.blocks()
 }
 
-fn is_any_held(edit tx: Tx, blocks: sql.Writable<Block, sql.Everyone>) -> Bool {
-  tx.one<Int>("select maker_id from {blocks} where status <> 'expected' limit 1") is not none
-}
-
 // In a check-in swap, only the host may remove a block that's arrived or set aside.
 fn Writer.check_not_held(self, edit tx: Tx, blocks: sql.Writable<Block, sql.Everyone>) {
   if @swap.check_in and @id != @swap.host_id and is_any_held(edit tx, blocks) {
@@ -265,21 +228,6 @@ pub fn block_withdrawal(writer: Writer, edit tx: Tx, block_id: Int) -> sql.State
   "delete from {blocks} where id = {block_id}"
 }
 
-// Only arrived blocks count as sent. The close and its preview both read them here.
-fn Swap.batches(self, edit tx: Tx) -> List<Batch> {
-  tx.all<Batch>("""
-    select maker_id, array_agg(id order by id) as block_ids from {@blocks_that_are(:arrived)}
-    group by maker_id order by maker_id
-    """)
-}
-
-fn Swap.awaited(self, edit tx: Tx) -> List<Awaited> {
-  tx.all<Awaited>("""
-    select maker_id as member_id, count(*) as count from {@blocks_that_are(:expected)}
-    group by maker_id order by maker_id
-    """)
-}
-
 pub data Mail { arrived: List<Batch>, awaited: List<Awaited> }
 
 pub fn mail(reader: Reader, edit tx: Tx) -> Mail {
@@ -293,7 +241,7 @@ pub fn mail(reader: Reader, edit tx: Tx) -> Mail {
   Mail { arrived: swap.batches(edit tx), awaited: swap.awaited(edit tx) }
 }
 
-// ## Allocations
+// ## Closing and envelopes
 
 // The host of an open swap, who holds its lock.
 pub check Closer { pub readonly swap: Swap }
@@ -307,31 +255,6 @@ pub fn closer(writer: Writer) -> Closer? {
   if writer.swap.is_closed() { none } else { Closer { swap: writer.swap } }
 }
 
-pub fn Closer.expects_blocks(self, edit tx: Tx) -> Bool { not @swap.awaited(edit tx).is_empty() }
-
-pub fn Closer.batches(self, edit tx: Tx) -> List<Batch> { @swap.batches(edit tx) }
-
-pub fn Closer.close(self, edit tx: Tx, allocations: [Allocation]) -> Swap {
-  use_indexes(edit tx)  // for each allocation's foreign keys
-  _ = tx.insert_all(@swap.allocations(), allocations)
-  @swap.lock_names(edit tx)
-  tx.execute("""
-    insert into {@swap.names_at_close()} (swap_id, account_id, name)
-    select {@swap.id}, named.id, named.name from {@swap.names()} named
-    """)
-  row.required(
-    tx.execute_one<Swap>(
-      "update {Swap.rows()} set closed_at = now() where id = {@swap.id} returning *"
-    )
-  )
-}
-
-pub data EnvelopeQueries {
-  members: sql.Rows<Member>,
-  blocks: sql.Rows<DealtBlock>,
-  returned: sql.Rows<Block>,
-}
-
 pub fn envelope_queries(reader: Reader) -> EnvelopeQueries {
   claim succeeds == (reader.id == reader.swap.host_id and reader.swap.closed_at is not none)
 
@@ -341,18 +264,5 @@ pub fn envelope_queries(reader: Reader) -> EnvelopeQueries {
     fail error.conflict("The swap is still open.", code: "swap_open")
   }
 
-  // Each block and name is looked up by its whole key, and the `limit` keeps Postgres from making a
-  // join of that. For a join, it may read all of the blocks or names again for each envelope.
-  EnvelopeQueries {
-    members: swap.named_members(),
-    blocks: """
-      select dealt.id, dealt.description, dealt.status, dealt.maker_id, allocation.recipient_id,
-        (select maker.name from {swap.names()} maker where maker.id = allocation.maker_id)
-          as maker_name
-      from {swap.allocations()} cross join lateral (
-        select * from {swap.blocks()}
-        where block.maker_id = allocation.maker_id and block.id = allocation.block_id limit 1) dealt
-      """,
-    returned: swap.blocks_that_are(:set_aside),
-  }
+  swap.envelope_queries()
 }
