@@ -6,8 +6,8 @@ import time
 
 sys.path.append(str(pathlib.Path(__file__).resolve().parents[1] / "test"))
 from harness import (
-    UNEVEN, add_quilter, call, close_in_time, every_item, expect_fair, fill_swap, load_swaps,
-    new_server, psql,
+    UNEVEN, UNEVEN_LEAST_CAP, add_quilter, call, close_in_time, every_item, expect_fair, fill_swap,
+    load_swaps, new_server, psql,
 )
 
 
@@ -17,7 +17,7 @@ def add_guild():
 
 def expect_close(host, swap, cap, quilters):
     preview = call(host, "GET", f"{swap}/preview")
-    assert preview["has_deal"] and preview["least_cap"] == 18
+    assert preview["has_deal"] and preview["least_cap"] == UNEVEN_LEAST_CAP
     closed = close_in_time(host, swap)
     envelopes = list(every_item(host, f"{swap}/envelopes"))
     expect_fair(envelopes, cap, [account for account, _ in quilters], UNEVEN)
@@ -34,7 +34,8 @@ def after_closed_swaps():
     while psql("select reltuples > 0 from pg_class where oid = 'block'::regclass") != "t":
         assert time.monotonic() < deadline, "autovacuum didn't analyze the blocks"
         time.sleep(1)
-    expect_close(host, fill_swap(host, 18, quilters, UNEVEN), 18, quilters)
+    swap = fill_swap(host, UNEVEN_LEAST_CAP, quilters, UNEVEN)
+    expect_close(host, swap, UNEVEN_LEAST_CAP, quilters)
 
 
 def after_open_swaps(count, sent):

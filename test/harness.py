@@ -1,4 +1,4 @@
-"""Starts the built program, and times the calls that a script makes to it."""
+"""What the scripts share. It starts the built program, fills swaps, and times each call."""
 import collections
 import contextlib
 import itertools
@@ -12,10 +12,15 @@ import urllib.error
 import urllib.request
 
 ADMIN = secrets.token_hex(16)
-LONGEST = "\U0001f9f5" * 200
+LONGEST_NAME = "\U0001f9f5" * 100
+LONGEST_DESCRIPTION = "\U0001f9f5" * 200
 TABLES = ["account", "swap", "member", "block", "allocation", "name_at_close"]
 
 UNEVEN = [1000] * 36 + [31] * 80 + [30] * 384  # 500 members and 50,000 blocks
+
+# The 36 large batches put 14,000 blocks in the small envelopes, and need room for 22,000 in each
+# other's, where there are 36 * 35 shares.
+UNEVEN_LEAST_CAP = 18
 
 slowest = collections.defaultdict(float)
 schemas = (f"scene_{os.getpid()}_{number}" for number in itertools.count())
@@ -69,13 +74,26 @@ def add_swap(host, cap, **more):
     return "/swaps/%d" % call(host, "POST", "/swaps", body, 201)["id"]
 
 
+def take_part(token, swap, descriptions):
+    """Joins the swap and registers these blocks, if there are any. It returns their ids."""
+    call(token, "POST", f"{swap}/members", status=204)
+    if not descriptions:
+        return []
+    added = call(token, "POST", f"{swap}/blocks", {"descriptions": descriptions}, 201)
+    return [block["id"] for block in added["blocks"]]
+
+
+def add_wordy_member(swap, count):
+    """Adds a quilter who takes part with the longest name and descriptions that are allowed."""
+    account, token = add_quilter(LONGEST_NAME)
+    return account, token, take_part(token, swap, [LONGEST_DESCRIPTION] * count)
+
+
 def fill_swap(host, cap, quilters, sent):
     """Adds a swap that the first of the quilters join in order, with a batch for each of `sent`."""
     swap = add_swap(host, cap)
     for (_, token), count in zip(quilters, sent):
-        call(token, "POST", f"{swap}/members", status=204)
-        if count:
-            call(token, "POST", f"{swap}/blocks", {"descriptions": ["Star"] * count}, 201)
+        take_part(token, swap, ["Star"] * count)
     return swap
 
 
@@ -149,27 +167,27 @@ def stop_autovacuum():
         psql(f"alter table {table} set (autovacuum_enabled = false)")
 
 
-def run_small_swap():
-    """Leaves Postgres with statistics, and cached plans, that know nothing of the large swap."""
+def make_statistics_stale():
+    """Leaves Postgres with statistics, and cached plans, that know nothing of a large swap.
+
+    The statistics count one small swap. The others are there because Postgres only keeps a plan
+    once it has run the statement several times."""
     stop_autovacuum()
-    quilters = [add_quilter("early")[1] for _ in range(10)]
-    host = quilters[0]
-    for _ in range(10):
-        swap = add_swap(host, 1)
-        for token in quilters:
-            call(token, "POST", f"{swap}/members", status=204)
-            call(token, "POST", f"{swap}/blocks", {"descriptions": ["Star"] * 3}, 201)
+    quilters = [add_quilter("early") for _ in range(10)]
+    _, host = quilters[0]
+    for number in range(10):
+        swap = fill_swap(host, 1, quilters, [3] * 10)
         call(host, "POST", f"{swap}/close")
         call(host, "GET", f"{swap}/envelopes")
-        if swap.endswith("/1"):
+        if number == 0:
             psql("analyze")
 
 
-def run(scenes, limits):
-    """Runs each scene on stale statistics, and fails if a route takes its limit of seconds."""
+def run_on_stale_statistics(scenes, limits):
+    """Runs the scenes on one new server, and fails if a route takes its limit of seconds."""
     try:
         with new_server():
-            run_small_swap()
+            make_statistics_stale()
             for scene in scenes:
                 scene()
         counted = psql("select reltuples from pg_class where oid = 'block'::regclass")

@@ -1,6 +1,8 @@
 #!/usr/bin/env python3
 """Checks in and previews 50 full batches at a cap of 1, and closes with the surplus set aside."""
-from harness import LONGEST, add_quilter, add_swap, call, every_item, run
+from harness import (
+    add_quilter, add_swap, add_wordy_member, call, every_item, run_on_stale_statistics,
+)
 
 KEPT = 49  # One block from each of the others
 
@@ -20,12 +22,8 @@ def run_swap():
         reply = call(host, "POST", f"{swap}/check-in", {"block_ids": block_ids, "status": status})
         assert [(b["id"], b["status"]) for b in reply["blocks"]] == [(i, status) for i in block_ids]
 
-    batches = {}
-    for _ in range(50):
-        account, token = add_quilter(LONGEST[:100])
-        call(token, "POST", f"{swap}/members", status=204)
-        added = call(token, "POST", f"{swap}/blocks", {"descriptions": [LONGEST] * 1000}, 201)
-        batches[account] = [block["id"] for block in added["blocks"]]
+    members = [add_wordy_member(swap, 1000) for _ in range(50)]
+    batches = {account: block_ids for account, _, block_ids in members}
 
     waiting_for = [{"member_id": account, "count": 1000} for account in batches]
     assert call(host, "GET", f"{swap}/preview")["waiting_for"] == waiting_for
@@ -33,6 +31,7 @@ def run_swap():
     for block_ids in batches.values():
         check_in(block_ids, "arrived")
 
+    account, token, block_ids = members[-1]
     for path in [f"{swap}/members/{account}", f"{swap}/blocks/{block_ids[-1]}"]:
         assert call(token, "DELETE", path, status=409)["code"] == "blocks_held"
 
@@ -54,4 +53,4 @@ def run_swap():
     assert sorted(dealt) == [block for ids in batches.values() for block in ids[:KEPT]]
 
 
-run([run_swap], LIMITS)
+run_on_stale_statistics([run_swap], LIMITS)

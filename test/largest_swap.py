@@ -3,11 +3,10 @@
 import collections
 import concurrent.futures
 
-from harness import LONGEST, UNEVEN, add_quilter, add_swap, call, every_item, run
-
-# The 36 large batches put 14,000 blocks in the small envelopes, and need room for 22,000 in each
-# other's, where there are 36 * 35 shares.
-LEAST_CAP = 18
+from harness import (
+    LONGEST_NAME, UNEVEN, UNEVEN_LEAST_CAP, add_quilter, add_swap, add_wordy_member, call,
+    every_item, fill_swap, run_on_stale_statistics,
+)
 
 # Many tiny batches ahead of a few large ones, which need nearly every place in the tiny envelopes.
 LOPSIDED = [2] * 282 + [8] * 82 + [391] * 22 + [143] * 84 + [898] * 30
@@ -25,19 +24,13 @@ READ_LIMITS = {
 
 def run_swap():
     _, host = add_quilter("host")
-    swap = add_swap(host, LEAST_CAP - 1)
+    swap = add_swap(host, UNEVEN_LEAST_CAP - 1)
 
-    def take_part(count):
-        account, token = add_quilter(LONGEST[:100])
-        call(token, "POST", f"{swap}/members", status=204)
-        added = call(token, "POST", f"{swap}/blocks", {"descriptions": [LONGEST] * count}, 201)
-        return account, token, [block["id"] for block in added["blocks"]]
-
-    leaver, _, _ = take_part(1000)
+    leaver, _, _ = add_wordy_member(swap, 1000)
     call(host, "DELETE", f"{swap}/members/{leaver}", status=204)
 
     with concurrent.futures.ThreadPoolExecutor(8) as pool:
-        members = list(pool.map(take_part, UNEVEN))
+        members = list(pool.map(lambda count: add_wordy_member(swap, count), UNEVEN))
 
     assert "500 members" in call(host, "POST", f"{swap}/members", status=409)["error"]
     one_more = {"descriptions": ["Star"]}
@@ -48,12 +41,12 @@ def run_swap():
     assert {b["id"]: b["maker_id"] for b in every_item(host, f"{swap}/blocks")} == makers
 
     preview = call(host, "GET", f"{swap}/preview")
-    assert not preview["has_deal"] and preview["least_cap"] == LEAST_CAP
+    assert not preview["has_deal"] and preview["least_cap"] == UNEVEN_LEAST_CAP
     assert call(host, "POST", f"{swap}/close", status=409)["code"] == "no_deal"
-    call(host, "PUT", f"{swap}/cap", {"cap": LEAST_CAP})
+    call(host, "PUT", f"{swap}/cap", {"cap": UNEVEN_LEAST_CAP})
 
     # The first new name is in time for the envelopes, and the second isn't.
-    names = {account: LONGEST[:100] for account in sent}
+    names = {account: LONGEST_NAME for account in sent}
     renamed, token, _ = members[0]
     names[renamed] = "\U0001faa1" * 100
     call(token, "PUT", f"/accounts/{renamed}/name", {"name": names[renamed]})
@@ -66,20 +59,17 @@ def run_swap():
         assert len(blocks) == sent.pop(owner) and envelope["member"]["name"] == names[owner]
         assert all(block["maker_name"] == names[block["maker_id"]] for block in blocks)
         assert all(makers.pop(block["id"]) == block["maker_id"] != owner for block in blocks)
-        assert max(collections.Counter(block["maker_id"] for block in blocks).values()) <= LEAST_CAP
+        assert max(collections.Counter(block["maker_id"] for block in blocks).values()) <= UNEVEN_LEAST_CAP
     assert not sent and not makers
 
 
 def run_lopsided_swap():
     _, host = add_quilter("host")
-    swap = add_swap(host, LOPSIDED_LEAST_CAP)
-    for count in LOPSIDED:
-        _, token = add_quilter("quilter")
-        call(token, "POST", f"{swap}/members", status=204)
-        call(token, "POST", f"{swap}/blocks", {"descriptions": ["Star"] * count}, 201)
+    quilters = [add_quilter("quilter") for _ in LOPSIDED]
+    swap = fill_swap(host, LOPSIDED_LEAST_CAP, quilters, LOPSIDED)
     preview = call(host, "GET", f"{swap}/preview")
     assert preview["has_deal"] and preview["least_cap"] == LOPSIDED_LEAST_CAP
     call(host, "POST", f"{swap}/close")
 
 
-run([run_swap, run_lopsided_swap], READ_LIMITS)
+run_on_stale_statistics([run_swap, run_lopsided_swap], READ_LIMITS)
