@@ -7,7 +7,7 @@ import time
 sys.path.append(str(pathlib.Path(__file__).resolve().parents[1] / "test"))
 from harness import (
     UNEVEN, UNEVEN_LEAST_CAP, add_quilter, call, close_in_time, every_item, expect_fair, fill_swap,
-    load_swaps, new_server, psql,
+    load_swaps, new_server, psql, stored_batches,
 )
 
 
@@ -20,7 +20,7 @@ def expect_close(host, swap, cap, quilters):
     assert preview["has_deal"] and preview["least_cap"] == UNEVEN_LEAST_CAP
     closed = close_in_time(host, swap)
     envelopes = list(every_item(host, f"{swap}/envelopes"))
-    expect_fair(envelopes, cap, [account for account, _ in quilters], UNEVEN)
+    expect_fair(envelopes, cap, stored_batches(swap, [account for account, _ in quilters], UNEVEN))
     assert call(host, "POST", f"{swap}/close") == closed
     assert list(every_item(host, f"{swap}/envelopes")) == envelopes
 

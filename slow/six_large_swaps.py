@@ -5,7 +5,9 @@ import sys
 import time
 
 sys.path.append(str(pathlib.Path(__file__).resolve().parents[1] / "test"))
-from harness import add_quilter, close_in_time, every_item, expect_fair, fill_swap, new_server
+from harness import (
+    add_quilter, close_in_time, every_item, expect_fair, fill_swap, new_server, stored_batches,
+)
 
 SENT = [100] * 500
 
@@ -20,6 +22,6 @@ with new_server():
         envelopes = list(every_item(host, f"{swap}/envelopes"))
         seconds.append(time.monotonic() - began)
         print(f"{seconds[-1]:6.2f} s  to read the envelopes", flush=True)
-        expect_fair(envelopes, 1, [account for account, _ in quilters], SENT)
+        expect_fair(envelopes, 1, stored_batches(swap, [account for account, _ in quilters], SENT))
 
 assert max(seconds) < 2 * seconds[0], seconds

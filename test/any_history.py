@@ -6,7 +6,7 @@ import sys
 
 from harness import (
     TABLES, UNEVEN, add_quilter, call, close_in_time, every_item, expect_fair, load_swaps,
-    new_server, psql, stop_autovacuum,
+    new_server, psql, stop_autovacuum, stored_batches,
 )
 
 # Each has 50,000 blocks, and a deal at this cap.
@@ -75,8 +75,11 @@ for seed in map(int, sys.argv[1:] or range(4)):
     with new_server():
         host, swap, member_ids, sent = close_after_history(random.Random(seed))
         before = rows_read()
-        expect_fair(list(every_item(host, f"{swap}/envelopes")), CAP, member_ids, sent)
+        envelopes = list(every_item(host, f"{swap}/envelopes"))
 
     rows = (rows_read() - before) / sum(sent)
     print(f"{rows:6.1f} rows read for each block in an envelope", flush=True)
     assert 1 <= rows <= MOST_ROWS_PER_BLOCK, rows
+
+    # This comes after the count, since it reads the blocks too.
+    expect_fair(envelopes, CAP, stored_batches(swap, member_ids, sent))

@@ -120,12 +120,31 @@ def close_in_time(host, swap):
     return reply
 
 
-def expect_fair(envelopes, cap, member_ids, sent):
-    assert [(e["member"]["id"], len(e["blocks"])) for e in envelopes] == list(zip(member_ids, sent))
-    assert len({block["id"] for envelope in envelopes for block in envelope["blocks"]}) == sum(sent)
+def stored_batches(swap, member_ids, sent):
+    """Reads the ids of each member's blocks from the database, and expects as many as they sent."""
+    batches = {member_id: [] for member_id in member_ids[:len(sent)]}
+    swap_id = swap.split("/")[-1]
+    for row in psql(f"select maker_id, id from block where swap_id = {swap_id}").split():
+        maker_id, block_id = map(int, row.split("|"))
+        batches[maker_id].append(block_id)
+    assert [len(block_ids) for block_ids in batches.values()] == sent
+    return batches
+
+
+def expect_fair(envelopes, cap, batches):
+    """`batches` has the ids of each member's arrived blocks, by the member's id."""
+    assert [envelope["member"]["id"] for envelope in envelopes] == sorted(batches)
+
+    # Each block is dealt once, and credited to its maker.
+    dealt = [(b["maker_id"], b["id"]) for envelope in envelopes for b in envelope["blocks"]]
+    sent = [(maker_id, block_id) for maker_id, ids in batches.items() for block_id in ids]
+    assert sorted(dealt) == sorted(sent)
+
     for envelope in envelopes:
+        owner_id = envelope["member"]["id"]
         makers = collections.Counter(block["maker_id"] for block in envelope["blocks"])
-        assert envelope["member"]["id"] not in makers and all(n <= cap for n in makers.values())
+        assert len(envelope["blocks"]) == len(batches[owner_id])
+        assert owner_id not in makers and all(count <= cap for count in makers.values())
 
 
 def wait_until_up(server):

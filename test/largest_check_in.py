@@ -1,7 +1,7 @@
 #!/usr/bin/env python3
 """Checks in and previews 50 full batches at a cap of 1, and closes with the surplus set aside."""
 from harness import (
-    add_quilter, add_swap, add_wordy_member, call, every_item, run_on_stale_statistics,
+    add_quilter, add_swap, add_wordy_member, call, every_item, expect_fair, run_on_stale_statistics,
 )
 
 KEPT = 49  # One block from each of the others
@@ -44,13 +44,12 @@ def run_swap():
     assert {m["blocks_sent"] for m in every_item(host, f"{swap}/members")} == {KEPT}
     call(host, "POST", f"{swap}/close")
 
-    dealt = []
-    for envelope in every_item(host, f"{swap}/envelopes"):
+    envelopes = list(every_item(host, f"{swap}/envelopes"))
+    expect_fair(envelopes, 1, {account: ids[:KEPT] for account, ids in batches.items()})
+    for envelope in envelopes:
         owner = envelope["member"]["id"]
         assert [block["id"] for block in envelope["returned"]] == batches[owner][KEPT:]
         assert [block["maker_id"] for block in envelope["blocks"]] == sorted(set(batches) - {owner})
-        dealt += [block["id"] for block in envelope["blocks"]]
-    assert sorted(dealt) == [block for ids in batches.values() for block in ids[:KEPT]]
 
 
 run_on_stale_statistics([run_swap], LIMITS)

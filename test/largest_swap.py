@@ -1,11 +1,10 @@
 #!/usr/bin/env python3
 """Runs the largest swap that the quotas allow through the built program, and a lopsided one."""
-import collections
 import concurrent.futures
 
 from harness import (
     LONGEST_NAME, UNEVEN, UNEVEN_LEAST_CAP, add_quilter, add_swap, add_wordy_member, call,
-    every_item, fill_swap, run_on_stale_statistics,
+    every_item, expect_fair, fill_swap, run_on_stale_statistics,
 )
 
 # Many tiny batches ahead of a few large ones, which need nearly every place in the tiny envelopes.
@@ -54,13 +53,11 @@ def run_swap():
     call(token, "PUT", f"/accounts/{renamed}/name", {"name": "Late"})
     assert {m["id"]: m["name"] for m in every_item(host, f"{swap}/members")} == names
 
-    for envelope in every_item(host, f"{swap}/envelopes"):
-        owner, blocks = envelope["member"]["id"], envelope["blocks"]
-        assert len(blocks) == sent.pop(owner) and envelope["member"]["name"] == names[owner]
-        assert all(block["maker_name"] == names[block["maker_id"]] for block in blocks)
-        assert all(makers.pop(block["id"]) == block["maker_id"] != owner for block in blocks)
-        assert max(collections.Counter(block["maker_id"] for block in blocks).values()) <= UNEVEN_LEAST_CAP
-    assert not sent and not makers
+    envelopes = list(every_item(host, f"{swap}/envelopes"))
+    expect_fair(envelopes, UNEVEN_LEAST_CAP, {account: blocks for account, _, blocks in members})
+    for envelope in envelopes:
+        assert envelope["member"]["name"] == names[envelope["member"]["id"]]
+        assert all(block["maker_name"] == names[block["maker_id"]] for block in envelope["blocks"])
 
 
 def run_lopsided_swap():
